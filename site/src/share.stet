@@ -1,0 +1,55 @@
+// Fractions as whole numbers. All movement is built from these, so that it's exact and can be
+// proved to stay within bounds.
+import math { pi }
+
+pub const whole = 10_000
+pub const half = 5_000
+
+pub type Share = Int where 0 <= it <= whole
+
+// The number that lies `share` of the way from one number to another.
+pub fn mix(from: Int, to: Int, share: Share) -> Int {
+  claim min(from, to) <= result <= max(from, to)
+  claim if share == 0 { result == from }
+  claim if share == whole { result == to }
+
+  from + (to - from) * share / whole
+}
+
+// How far `value` has come on its way from one number to a larger one.
+pub fn progress(value: Int, from: Int, to: Int) -> Share {
+  require from < to
+  claim if value <= from { result == 0 }
+  claim (result == whole) == (value >= to)
+
+  if value <= from { return 0 }
+  if value >= to { return whole }
+  (value - from) * whole / (to - from)
+}
+
+// Starts slowly.
+pub fn ease_in(share: Share) -> Share {
+  claim result <= share
+  claim if share == whole { result == whole }
+
+  share * share / whole
+}
+
+// Ends slowly.
+pub fn ease_out(share: Share) -> Share { whole - ease_in(whole - share) }
+
+// Starts and ends slowly.
+pub fn ease(share: Share) -> Share { mix(ease_in(share), ease_out(share), share) }
+
+// Swings from 0 up to the whole and back again, once in each period.
+pub fn wave(value: Int, period: Int) -> Share {
+  angle = 2.0 * pi * F64(value) / F64(period)
+  (F64(half) * (1.0 - angle.cos())).round().to_int_clamped(0, whole)
+}
+
+pub fn fraction(share: Share) -> F64 { F64(share) / F64(whole) }
+
+expect mix(10, 20, half) == 15 and mix(20, 0, 2_500) == 15
+expect progress(15, 10, 30) == 2_500
+expect (ease_in(half), ease(half), ease_out(half)) == (2_500, half, 7_500)
+expect [0, 25, 50, 100, -50].map(value => wave(value, 100)) == [0, half, whole, 0, whole]
