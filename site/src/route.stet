@@ -40,8 +40,11 @@ pub fn Route.spot_at(self, now: Tick) -> Spot {
 // This is worked back from the gate, so that the last lap ends just in front of it.
 fn Route.bearing_in_corral(self, now: Tick) -> Int {
   middle = gate_bearing(@family)
-  exit = mix(middle - gate_half_width, middle + gate_half_width, @gate_side)
-  exit - time_at_full_speed(@leaves - now) * full_turn / @lap_time
+  mix(middle - gate_half_width, middle + gate_half_width, @gate_side) - @angle_left(now)
+}
+
+fn Route.angle_left(self, now: Tick) -> Int {
+  time_at_full_speed(@leaves - now) * full_turn / @lap_time
 }
 
 // The animal's circling slows evenly to nothing as it turns toward the gate.
@@ -60,7 +63,8 @@ fn Route.radius_in_corral(self, now: Tick) -> Int {
 // Each animal weaves about its lane, the whole whirl bulges and rolls, and its eye slowly opens.
 fn Route.radius_in_whirl(self, now: Tick) -> Int {
   weaving = mix(@lane, wave(now + @sway, 23 * minute), 900)
-  rolling = mix(weaving, wave(@bearing_in_corral(now) - 4 * now + 9 * @lane, full_turn / 3), 700)
+  bearing = gate_bearing(@family) - @angle_left(now)
+  rolling = mix(weaving, wave(bearing - 4 * now + 9 * @lane, full_turn / 3), 700)
   mix(1_500, 20_200, mix(rolling, whole, progress(now, dawn, 2 * dusk)))
 }
 
@@ -84,4 +88,24 @@ pub proof fn passes_only_through_its_gate(route: Route, now: Tick, next: Tick) {
   require route.spot_at(now).is_in_corral() != route.spot_at(next).is_in_corral()
   claim route.spot_at(now).is_in_gateway(route.family)
   claim route.spot_at(next).is_in_gateway(route.family)
+}
+
+pub proof fn runs_a_turn_in_a_lap_time(route: Route, start: Tick, end: Tick) {
+  require end == start + route.lap_time and end + drift_time <= route.leaves
+  claim route.spot_at(end).bearing - route.spot_at(start).bearing == full_turn
+
+  one_more_lap(time_at_full_speed(route.leaves - end), route.lap_time)
+  prove route.angle_left(start) == route.angle_left(end) + full_turn
+}
+
+proof fn one_more_lap(time: Int, lap_time: LapTime) {
+  require time >= 0
+  claim (time + lap_time) * full_turn / lap_time == time * full_turn / lap_time + full_turn
+}
+
+// Two routes that differ only in their inset and their side of the gate run close together.
+pub proof fn keeps_alongside(route: Route, other: Route, now: Tick) {
+  require other == Route { ..route, inset: other.inset, gate_side: other.gate_side }
+  require now + drift_time <= route.leaves
+  claim other.spot_at(now).radius + other.inset == route.spot_at(now).radius + route.inset
 }
