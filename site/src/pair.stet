@@ -47,7 +47,7 @@ fn Pair.flank_route(self) -> Route {
 }
 
 // A lost calf casts about in loops, which close in on its mother's flank as the meeting nears.
-fn Pair.stray_from(self, flank: Spot, time_left: Int) -> Spot {
+fn Pair.stray_from(self, flank: Spot, time_left: Tick) -> Spot {
   lost = ease(progress(time_left, 0, 14 * minute))
   lead = mix(0, @head_start, ease(progress(time_left, 0, 50 * minute)))
 

@@ -7,8 +7,11 @@ pub const half = 5_000
 
 pub type Share = Int where 0 <= it <= whole
 
+// A length, an angle or a time. The limit is far beyond any of them, and rules out overflow.
+type Amount = Int where -1_000_000_000 <= it <= 1_000_000_000
+
 // The number that lies `share` of the way from one number to another.
-pub fn mix(from: Int, to: Int, share: Share) -> Int {
+pub fn mix(from: Amount, to: Amount, share: Share) -> Int {
   claim min(from, to) <= result <= max(from, to)
   claim if share == 0 { result == from }
   claim if share == whole { result == to }
@@ -17,7 +20,7 @@ pub fn mix(from: Int, to: Int, share: Share) -> Int {
 }
 
 // How far `value` has come on its way from one number to a larger one.
-pub fn progress(value: Int, from: Int, to: Int) -> Share {
+pub fn progress(value: Amount, from: Amount, to: Amount) -> Share {
   require from < to
   claim if value <= from { result == 0 }
   claim (result == whole) == (value >= to)
