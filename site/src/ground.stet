@@ -28,7 +28,7 @@ pub fn pen_at(family: Family, now: Tick) -> Pen {
 }
 
 // The distance from the middle of the corral to the pen's far end.
-pub fn Pen.tip(self) -> Int { corral_radius + mix(6_000, 28_000, @spread) }
+pub fn Pen.tip(self) -> Int { corral_radius + mix(5_500, 32_000, @spread) }
 
 // The angle from the pen's center line to either wall, at this distance from the corral's middle.
 pub fn Pen.half_width(self, radius: Int) -> Int {
@@ -36,7 +36,7 @@ pub fn Pen.half_width(self, radius: Int) -> Int {
   claim if radius == corral_radius { result == gate_half_width }
 
   along = progress(radius, corral_radius, @tip())
-  belly = mix(4 * degree, 19 * degree, @spread)
+  belly = mix(4 * degree, 18 * degree, @spread)
   bulge = ease_out(2 * min(along, whole - along))
   mix(gate_half_width, 0, along) + mix(0, belly, bulge)
 }

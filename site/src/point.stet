@@ -27,5 +27,11 @@ pub fn Point.distance_to(self, other: Point) -> F64 { (self - other).length() }
 // The point as SVG reads it.
 pub fn Point.coordinates(self) -> Text { "{@x.to_fixed(1)} {@y.to_fixed(1)}" }
 
+// An SVG path through these spots.
+pub fn path_through(spots: [Spot]) -> Text {
+  if spots.is_empty() { return "" }
+  "M" + spots.map(spot => Point.of(spot).coordinates()).join("L")
+}
+
 expect Point.of(Spot { bearing: 30 * degree, radius: 2_000 }).coordinates() == "10.0 -17.3"
 expect Point { x: -3.0, y: 3.0 }.degrees().is_near(-135.0, 1e-9)

@@ -1,0 +1,17 @@
+section {
+  grid-area: clock;
+  z-index: 1;
+  align-self: end;
+  display: grid;
+  gap: 0.6rem;
+  max-width: 19rem;
+  padding-bottom: 2rem;
+}
+
+.time { font-size: 2.8rem; line-height: 1; }
+
+input { width: 100%; }
+
+@media (width < 1000px) {
+  section { max-width: none; padding-bottom: 0; }
+}

@@ -1,0 +1,20 @@
+// The corral from high above. Every layer is drawn from the time alone.
+import ./camera { reach }
+import ./fences { Fences }
+import ./reindeer { Herd }
+import ./winding
+
+pub view Picture() {
+  <div class="picture">
+    <svg
+      viewBox="{-reach} {-reach} {2.0 * reach} {2.0 * reach}"
+      role="img"
+      aria-label="The herd, seen from above"
+    >
+      <g class="ground" transform="scale({camera.zoom_at(winding.now)})">
+        <Herd now={winding.now}/>
+        <Fences now={winding.now}/>
+      </g>
+    </svg>
+  </div>
+}

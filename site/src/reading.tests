@@ -1,0 +1,38 @@
+// Helpers for page tests, which read the picture back from what's drawn.
+import test_tabs { BrowserTab, css }
+import ./point { Point }
+
+pub fn attribute(tab: BrowserTab, selector: Str, name: Str) -> Text {
+  tab.attribute(css(selector), name) else panic("{selector} has no {name}")
+}
+
+pub fn time_shown(tab: BrowserTab) -> Text { tab.texts(css(".time")).join("") }
+
+pub fn set_minutes(tab: BrowserTab, minutes: Int) { tab.type("Time of day", "{minutes}") }
+
+// The numbers in a path or a transform.
+pub fn numbers(text: Str) -> List<F64> {
+  spaced = text.bytes.map(c => if c is '0'..='9' | '.' | '-' { c } else { ' ' })
+  spaced.utf8_lossy().words().list().filter_map(word => word.to_float())
+}
+
+pub fn points(text: Str) -> List<Point> {
+  all = numbers(text)
+  List.filled_by(all.size / 2, i => Point { x: all[2 * i], y: all[2 * i + 1] })
+}
+
+pub fn position(tab: BrowserTab, selector: Str) -> Point {
+  points(attribute(tab, selector, "transform"))[0]
+}
+
+// A point is inside an outline if a ray from it crosses an odd number of edges.
+pub fn is_inside(point: Point, outline: [Point]) -> Bool {
+  var crossings = 0
+  for i, a in outline {
+    b = outline[(i + 1) % outline.size]
+    if (a.y > point.y) == (b.y > point.y) { continue }
+    if point.x < a.x + (b.x - a.x) * (point.y - a.y) / (b.y - a.y) { crossings += 1 }
+  }
+
+  crossings % 2 == 1
+}

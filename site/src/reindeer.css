@@ -1,0 +1,19 @@
+.washes path {
+  fill: none;
+  stroke: var(--pigment);
+  stroke-width: 19;
+  stroke-opacity: 0.09;
+}
+
+.dab {
+  fill: var(--pigment);
+  fill-opacity: 0.6;
+}
+
+.calf {
+  fill: color-mix(in srgb, var(--pigment) calc(var(--paint) * 100%), white);
+  fill-opacity: calc(1 - var(--paint) * 0.2);
+  stroke: color-mix(in srgb, var(--pigment) calc(var(--paint) * 100%), var(--ink));
+  stroke-width: 0.6;
+  stroke-opacity: 0.7;
+}

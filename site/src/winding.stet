@@ -1,0 +1,6 @@
+// The moment that the page shows.
+import ./day { Tick, dawn }
+
+pub var now: Tick = dawn
+
+pub fn jump_to(tick: Tick) { @now = tick }
