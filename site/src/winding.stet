@@ -1,6 +1,41 @@
-// The moment that the page shows.
-import ./day { Tick, dawn }
+// The moment that the page shows, and all that moves it.
+import ./day { Tick, dusk }
+import ./reel { Reel }
 
-pub var now: Tick = dawn
+// Speeds are in ticks a millisecond. Playing the whole day takes a minute and a half.
+const play_speed = 4.0
+const rush_speed = 45.0
 
-pub fn jump_to(tick: Tick) { @now = tick }
+var day_reel = Reel {}
+
+pub live now: Tick = @day_reel.now
+pub live is_playing = @day_reel.drive == :running(dusk, play_speed)
+live is_moving = @day_reel.drive is not :still
+
+pub fn turn(ticks: Int) { @day_reel.turn(ticks) }
+pub fn stop() { turn(0) }
+pub fn jump_to(tick: Tick) { turn(tick - @now) }
+pub fn play() { @day_reel.run(dusk, play_speed) }
+
+pub fn rush_to(tick: Tick) {
+  if prefers_stillness() { jump_to(tick) } else { @day_reel.run(tick, rush_speed) }
+}
+
+pub fn spin(speed: F64) {
+  if not prefers_stillness() { @day_reel.spin(speed) }
+}
+
+fn prefers_stillness() -> Bool { Window.matches_media("(prefers-reduced-motion: reduce)") }
+
+task keep_moving {
+  run while @is_moving
+
+  var last_frame = await Window.next_frame()
+  loop {
+    frame = await Window.next_frame()
+
+    // A hidden tab gets no frames, so a long gap counts as a short one.
+    @day_reel.advance(min(frame - last_frame, 200.0))
+    last_frame = frame
+  }
+}

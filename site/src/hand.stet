@@ -1,0 +1,61 @@
+// What the pointer does to the picture.
+import extra/gestures { Flick, Motion, Pointers }
+import ./camera
+import ./point { Point }
+import ./reel { ticks_stirred }
+import ./winding
+
+// This close to the middle, a tiny move would be a huge turn, so it counts for nothing.
+const eye_radius = 30.0
+
+var pointers = Pointers()
+var flick = Flick()
+
+// The pointer that holds the herd. Any others are ignored until it lets go.
+var holder: Int? = none
+
+pub live is_holding = @holder is not none
+
+pub fn press(event: PointerEvent) {
+  if event.button != 0 or (@is_holding and @holder != event.id) { return }
+  @holder = event.id
+  @pointers.press(event)
+  @flick = Flick()
+  winding.stop()
+}
+
+pub fn move(event: PointerEvent) {
+  if @holder != event.id { return }
+  motion = @pointers.move(event) else return
+  @flick.add(motion, event.time_stamp)
+  winding.turn(ticks_in_stroke(event, Point { x: motion.dx, y: motion.dy }))
+}
+
+pub fn lift(event: PointerEvent) {
+  if @holder != event.id { return }
+  @holder = none
+  @pointers.lift(event)
+  if @flick.speed(event.time_stamp) is some((x, y)) {
+    winding.spin(F64(ticks_in_stroke(event, Point { x, y })))
+  }
+}
+
+pub fn cancel(event: PointerEvent) {
+  if @holder != event.id { return }
+  @holder = none
+  @pointers.cancel(event)
+}
+
+// How far the day is wound by a stroke of so many pixels, which ends at the event.
+fn ticks_in_stroke(event: PointerEvent, stroke: Point) -> Int {
+  to = in_frame(event)
+  from = to - stroke * pixel_size(event)
+  if min(from.length(), to.length()) < eye_radius { 0 } else { ticks_stirred(from, to) }
+}
+
+fn in_frame(event: PointerEvent) -> Point {
+  Point { x: event.x - event.width / 2.0, y: event.y - event.height / 2.0 } * pixel_size(event)
+}
+
+// The picture may be drawn at any size, and events are in the screen's pixels.
+fn pixel_size(event: PointerEvent) -> F64 { 2.0 * camera.reach / event.width }

@@ -1,0 +1,86 @@
+import test_tabs { BrowserTab, css, open_tab, wait }
+import ./reading { attribute, picture, set_minutes, time_shown }
+
+with test_tabs
+
+fn open_at_noon() -> BrowserTab {
+  tab = open_tab("/")
+  tab.set_frame_rate(5)
+  set_minutes(tab, 180)
+  tab
+}
+
+fn point_toward(tab: BrowserTab, degrees: Int) {
+  point = Point.toward(F64(degrees)) * 300.0
+  tab.point_at(picture, point.x, point.y)
+}
+
+// Drags through these bearings, and rests before letting go.
+fn stir(tab: BrowserTab, bearings: [Int]) {
+  point_toward(tab, bearings[0])
+  tab.pointer_down()
+  for degrees in bearings[1..] { point_toward(tab, degrees) }
+  wait(1s)
+  tab.pointer_up()
+  wait(1s)
+}
+
+test "stirring clockwise winds the day forward, and the other way winds it back" {
+  tab = open_at_noon()
+  stir(tab, [0, 120, 240, 365])
+  expect time_shown(tab) == "12:36"
+  stir(tab, [200, 100, 0, -100, -200])
+  expect time_shown(tab) == "11:56"
+  point_toward(tab, 0)
+  expect time_shown(tab) == "11:56"
+}
+
+test "stirring back past dawn leaves no slack to take up" {
+  tab = open_at_noon()
+  set_minutes(tab, 5)
+  stir(tab, [0, -120, -240, -135])
+  expect time_shown(tab) == "9:10"
+}
+
+test "a flick leaves the herd spinning, and a touch stops it" {
+  tab = open_at_noon()
+  point_toward(tab, 0)
+  tab.pointer_down()
+  for step in 1..=5 {
+    wait(20ms)
+    point_toward(tab, -9 * step)
+  }
+
+  tab.pointer_up()
+  expect time_shown(tab) == "11:55"
+  wait(800ms)
+  tab.pointer_down()
+  caught_at = time_shown(tab)
+  expect "11:20" < caught_at < "11:50"
+  wait(1s)
+  expect time_shown(tab) == caught_at
+}
+
+test "a drag straight through the middle doesn't lurch" {
+  tab = open_at_noon()
+  tab.point_at(picture, -20.0, 3.0)
+  tab.pointer_down()
+  tab.point_at(picture, 20.0, 3.0)
+  expect time_shown(tab) == "12:00"
+}
+
+test "a second finger is ignored, and an interrupted stir stays where it was" {
+  tab = open_at_noon()
+  tab.finger_down(picture, 0.0, -300.0)
+  tab.finger_down(picture, -300.0, 0.0, finger: 2)
+  tab.finger_move(picture, 0.0, 300.0, finger: 2)
+  tab.finger_up(finger: 2)
+  tab.finger_move(picture, 300.0, -300.0)
+  tab.cancel_touch()
+  wait(1s)
+  expect time_shown(tab) == "12:04" and tab.count(css(".held")) == 0
+
+  tab.finger_down(picture, 300.0, 0.0)
+  tab.finger_move(picture, 0.0, 300.0)
+  expect time_shown(tab) == "12:13" and tab.count(css(".held")) == 1
+}

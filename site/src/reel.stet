@@ -1,0 +1,59 @@
+// The day as a reel, which a hand can turn or spin, and which can also run by itself.
+import ./day { Tick, dawn, dusk, typical_lap }
+import ./point { Point }
+
+// Speeds are in ticks a millisecond.
+const top_spin = 90.0
+const least_spin = 0.2
+
+// A spin loses about two thirds of its speed in this many milliseconds.
+const spin_life = 800.0
+
+pub type Drive = still | spinning(speed: F64) | running(to: Tick, speed: F64)
+
+pub data Reel { now: Tick = dawn, drive: Drive = :still }
+
+// Turns it by hand. It stops at either end of the day, and doesn't store up the rest of the turn.
+pub fn Reel.turn(edit self, ticks: Int) {
+  claim @now == max(dawn, min(old @now + ticks, dusk)) and @drive is :still
+
+  @now = (@now + ticks).clamp(dawn, dusk)
+  @drive = :still
+}
+
+pub fn Reel.spin(edit self, speed: F64) {
+  has_room = if speed > 0.0 { @now < dusk } else { @now > dawn }
+  is_lively = speed.abs() >= least_spin
+  @drive = if has_room and is_lively { :spinning(speed.clamp(-top_spin, top_spin)) } else { :still }
+}
+
+pub fn Reel.run(edit self, to: Tick, speed: F64) {
+  @drive = if to == @now { :still } else { :running(to, speed) }
+}
+
+pub fn Reel.advance(edit self, milliseconds: F64) {
+  match @drive {
+    :still => return
+    :spinning(speed) => {
+      @turn((speed * milliseconds).round().to_int_clamped(-dusk, dusk))
+      @spin(speed * (-milliseconds / spin_life).exp())
+    }
+    :running(to, speed) => {
+      stride = (speed * milliseconds).round().to_int_clamped(0, dusk)
+      @turn((to - @now).clamp(-stride, stride))
+      @run(to, speed)
+    }
+  }
+}
+
+// How far a hand winds the day as it goes from one point to another, by the shorter way around the
+// corral's middle. A full circle is a typical lap, so that the herd keeps pace with the hand.
+pub fn ticks_stirred(from: Point, to: Point) -> Int {
+  half_lap = typical_lap / 2
+  (ticks_around(to) - ticks_around(from) + half_lap).floor_mod(typical_lap) - half_lap
+}
+
+// Each point is rounded by itself, so a stir that's retraced comes back to the very same tick.
+fn ticks_around(point: Point) -> Int {
+  (point.degrees() / 360.0 * F64(typical_lap)).round().to_int_clamped(-typical_lap, typical_lap)
+}
