@@ -25,3 +25,5 @@ body {
 }
 
 p { margin: 0; }
+
+button { border-radius: 2rem; }

@@ -1,8 +1,32 @@
+import widgets/shortcuts { Command, Listener }
 import ./clock_panel { ClockPanel }
+import ./day { dawn, dusk, minute }
 import ./picture { Picture }
+import ./winding
+
+type Shortcut = earlier | later | to_dawn | to_dusk
+
+const commands: List<Command<Shortcut>> = [
+  Command { id: :earlier, label: "A minute earlier", keys: "left" },
+  Command { id: :later, label: "A minute later", keys: "right" },
+  Command { id: :to_dawn, label: "Dawn", keys: "home" },
+  Command { id: :to_dusk, label: "Dusk", keys: "end" },
+]
+
+var listener = Listener()
+
+fn press_key(event: KeyEvent) {
+  shortcut = @listener.press(event, commands) else return
+  match shortcut {
+    :earlier => winding.turn(-minute)
+    :later => winding.turn(minute)
+    :to_dawn => winding.jump_to(dawn)
+    :to_dusk => winding.jump_to(dusk)
+  }
+}
 
 view Page() {
-  <main class="light">
+  <main class="light" on.keydown={press_key(event)}>
     <header>
       <h1>"Unstirring the Herd"</h1>
       <p>"Five families’ reindeer have grazed as one herd since summer. Today they’re sorted."</p>

@@ -1,4 +1,5 @@
 // The time of day, and the ways to change it without stirring.
+import icons { Icon }
 import ./day { dawn, dusk, minute }
 import ./winding
 
@@ -16,5 +17,18 @@ pub view ClockPanel() {
       value={winding.now / minute}
       on.input={winding.jump_to(value * minute)}
     />
+    <div class="row">
+      <button
+        disabled={winding.now == dusk}
+        on.click={if winding.is_playing { winding.stop() } else { winding.play() }}
+      >
+        <Icon name={if winding.is_playing { icons.pause } else { icons.play }}/>
+        if winding.is_playing { "Pause" } else { "Play" }
+      </button>
+      <button disabled={winding.now == dawn} on.click={winding.rush_to(dawn)}>
+        <Icon name={icons.rotate_ccw}/>
+        "Wind back"
+      </button>
+    </div>
   </section>
 }

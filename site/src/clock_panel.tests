@@ -1,0 +1,52 @@
+import test_tabs { open_tab, wait }
+import ./reading { set_minutes, time_shown }
+
+with test_tabs
+
+test "Play runs the day at four minutes a second, until it's paused" {
+  tab = open_tab("/")
+  tab.set_frame_rate(5)
+  set_minutes(tab, 60)
+  tab.click("Play")
+  wait(3s)
+  tab.click("Pause")
+  paused_at = time_shown(tab)
+  expect "10:10" <= paused_at <= "10:12"
+  wait(1s)
+  expect time_shown(tab) == paused_at
+}
+
+test "playing stops at dusk, and Wind back then returns to dawn" {
+  tab = open_tab("/")
+  tab.set_frame_rate(5)
+  set_minutes(tab, 358)
+  tab.click("Play")
+  wait(2s)
+  expect time_shown(tab) == "15:00" and tab.is_disabled("Play")
+
+  tab.click("Wind back")
+  wait(4s)
+  expect "12:00" <= time_shown(tab) <= "12:30"
+  wait(5s)
+  expect time_shown(tab) == "9:00" and tab.is_disabled("Wind back")
+  expect tab.value("Time of day") == "0"
+}
+
+test "the slider takes over from Play" {
+  tab = open_tab("/")
+  tab.click("Play")
+  set_minutes(tab, 200)
+  wait(1s)
+  expect time_shown(tab) == "12:20" and tab.is_visible("Play")
+}
+
+test "each key takes one step, whether or not the slider has the focus" {
+  tab = open_tab("/")
+  tab.press("end")
+  tab.press("right")
+  tab.press("left")
+  expect time_shown(tab) == "14:59"
+  tab.press("home")
+  tab.press_in("Time of day", "right")
+  expect time_shown(tab) == "9:01"
+}
