@@ -2,7 +2,7 @@
 import ./camera { reach }
 import ./fences { Fences }
 import ./hand
-import ./reindeer { Herd }
+import ./reindeer { Calves, Herd }
 import ./winding
 
 pub view Picture() {
@@ -19,6 +19,7 @@ pub view Picture() {
     >
       <g class="ground" transform="scale({camera.zoom_at(winding.now)})">
         <Herd now={winding.now}/>
+        <Calves now={winding.now}/>
         <Fences now={winding.now}/>
       </g>
     </svg>

@@ -1,13 +1,13 @@
 import test_tabs { css, open_tab }
 import ./herd
-import ./reading { attribute, is_inside, numbers, points, position, set_minutes, time_shown }
+import ./reading { attribute, dabs, is_inside, numbers, points, position, set_minutes, time_shown }
 
 with test_tabs
 
 test "every calf is drawn unpainted in the corral at dawn, and painted in its mother's pen at dusk" {
   tab = open_tab("/")
   set_minutes(tab, 0)
-  expect tab.count(css(".dab")) == 390 and tab.count(css(".calf")) == 60
+  expect dabs(tab).size == 390 and tab.count(css(".calf")) == 60
   for number in 1..=60 {
     calf = ".calf:nth-child({number})"
     expect position(tab, calf).length() < 210.0

@@ -27,6 +27,20 @@ pub fn position(tab: BrowserTab, selector: Str) -> Point {
   points(attribute(tab, selector, "transform"))[0]
 }
 
+// Where each grown animal is drawn, and the classes that color it.
+pub fn dabs(tab: BrowserTab) -> List<(Point, Text)> {
+  var found = List<(Point, Text)>()
+  for number in 1..=tab.count(css(".dabs path")) {
+    coat = ".dabs path:nth-child({number})"
+    color = attribute(tab, coat, "class")
+    for outline in attribute(tab, coat, "d").split('M') {
+      if points(outline.cut('m').0).first() is some(point) { found.push((point, color)) }
+    }
+  }
+
+  found
+}
+
 // A point is inside an outline if a ray from it crosses an odd number of edges.
 pub fn is_inside(point: Point, outline: [Point]) -> Bool {
   var crossings = 0

@@ -5,7 +5,7 @@
   stroke-opacity: 0.09;
 }
 
-.dab {
+.dabs path {
   fill: var(--pigment);
   fill-opacity: 0.6;
 }

@@ -2,6 +2,7 @@
 // five colors' washes overlap, they make gray.
 import ./animal { Animal }
 import ./day { Tick, dawn, dusk }
+import ./family { Family }
 import ./ground { Spot, full_turn }
 import ./herd
 import ./pair { Pair }
@@ -16,40 +17,61 @@ const glance = 150
 // Its wash covers the ground that it has crossed in this many ticks.
 const wash_time = 4_400
 
+// A shape for each animal would be too many for the browser to move, so the herd is painted in
+// coats, each of one color. The families take turns, so that no color ends up on top.
+data Coat { family: Family, routes: List<Route> }
+
+const coats_per_family = 6
+const coats: List<Coat> = List.filled_by(coats_per_family * Family.all.size, Coat.numbered)
+
+fn Coat.numbered(number: Size) -> Coat {
+  family = Family.all[number % Family.all.size]
+  members = herd.grown.filter(route => route.family == family)
+  var routes = List<Route>()
+  for i in number / Family.all.size..members.size by coats_per_family { routes.push(members[i]) }
+
+  Coat { family, routes }
+}
+
 pub view Herd(now: Tick) {
-  <g class="grown">
-    for i, route in herd.grown key i { <Dab route={route} now={now}/> }
+  <g class="dabs">
+    for i, coat in coats key i {
+      <path class="{coat.family.name}" d={coat.routes.map(route => dab(route, now)).join("")}/>
+    }
   </g>
   <g class="washes">
-    for i, route in herd.grown key i { <path class="{route.family.name}" d={wash(route, now)}/> }
+    for i, coat in coats key i {
+      <path class="{coat.family.name}" d={coat.routes.map(route => wash(route, now)).join("")}/>
+    }
   </g>
+}
+
+pub view Calves(now: Tick) {
   <g class="calves">
     for pair in herd.pairs key pair.calf_name { <Calf pair={pair} now={now}/> }
   </g>
 }
 
-view Dab(route: Route, now: Tick) {
-  <path
-    class="dab {route.family.name}"
-    d={shapes.reindeer}
-    transform={placement(:grown(route), now)}
-  />
-}
-
 view Calf(pair: Pair, now: Tick) {
+  live at = Point.of(pair.calf_spot_at(now))
+  live paint = fraction(pair.paint_at(now))
+
   <path
     class="calf {pair.mother.family.name}"
     d={shapes.calf}
-    transform={placement(:calf(pair), now)}
-    style.--paint={fraction(pair.paint_at(now))}
+    transform="translate({@at.coordinates()}) rotate({heading(:calf(pair), now).to_fixed(0)})"
+    style.--paint={@paint}
   />
 }
 
-fn placement(animal: Animal, now: Tick) -> Text {
+fn dab(route: Route, now: Tick) -> Text {
+  shapes.reindeer(Point.of(route.spot_at(now)), heading(:grown(route), now))
+}
+
+fn heading(animal: Animal, now: Tick) -> F64 {
   behind = Point.of(animal.spot_at(max(now - glance, dawn)))
   ahead = Point.of(animal.spot_at(min(now + glance, dusk)))
-  heading = (ahead - behind).degrees()
-  "translate({Point.of(animal.spot_at(now)).coordinates()}) rotate({heading.to_fixed(0)})"
+  (ahead - behind).degrees()
 }
 
 // A curve through three spots on the animal's track.
