@@ -8,6 +8,7 @@
   --font-size: 17px;
   --ink: #2c3347;
   --soft-ink: #545c74;
+  --storm: #5d677e;
   --timber: #5b4c48;
   --snow: #f5f5f7;
 }

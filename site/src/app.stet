@@ -2,6 +2,7 @@ import widgets/shortcuts { Command, Listener }
 import ./clock_panel { ClockPanel }
 import ./day { dawn, dusk, minute }
 import ./picture { Picture }
+import ./tally_panel { TallyPanel }
 import ./winding
 
 type Shortcut = earlier | later | to_dawn | to_dusk
@@ -33,5 +34,6 @@ view Page() {
     </header>
     <Picture/>
     <ClockPanel/>
+    <TallyPanel tally={winding.tally}/>
   </main>
 }

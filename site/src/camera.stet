@@ -8,5 +8,5 @@ pub const reach = 500.0
 // How many of the frame's units there are to one on the ground.
 pub fn zoom_at(now: Tick) -> F64 {
   risen = fraction(ease_out(progress(now, dawn, 260 * minute)))
-  reach / (280.0 + 285.0 * risen)
+  reach / (292.0 + 280.0 * risen)
 }

@@ -9,3 +9,5 @@ pub table Family | title: Str | grown: Size | calves: Size | gate_degrees: Int |
   tarn       | "Tarn"       | 90 | 14 | 252 | 84  | 316
   juniper    | "Juniper"    | 78 | 8  | 324 | 104 | 338
 }
+
+pub fn Family.head_count(self) -> Int { @grown + @calves }

@@ -19,7 +19,7 @@ pub fn corral_posts(family: Family) -> List<Spot> {
 }
 
 // A pen's walls, from one gatepost around its tip to the other.
-pub fn pen_walls(pen: Pen, steps_per_wall: Size = 32) -> List<Spot> {
+pub fn pen_walls(pen: Pen, steps_per_wall: Size = 24) -> List<Spot> {
   outward = steps(steps_per_wall)
   outward.map(along => pen.spot(along, 0)) + outward.reversed().map(along => pen.spot(along, whole))
 }

@@ -21,6 +21,19 @@ svg.held { cursor: grabbing; }
 /* The frame hears the pointer, which spares the browser from testing a thousand shapes. */
 svg :global(*) { pointer-events: none; }
 
+text {
+  fill: color-mix(in srgb, var(--pigment) 55%, var(--ink));
+  font-size: 20px;
+  font-style: italic;
+  letter-spacing: 0.04em;
+  text-anchor: middle;
+  dominant-baseline: central;
+}
+
+@media (width < 600px) {
+  text { font-size: 30px; }
+}
+
 @media (width < 1000px) {
   .picture { justify-self: center; width: min(100% + 2.5rem, 100svh); }
 }

@@ -1,8 +1,13 @@
 // The corral from high above. Every layer is drawn from the time alone.
 import ./camera { reach }
+import ./day { Tick }
+import ./family { Family }
 import ./fences { Fences }
+import ./ground { pen_at }
 import ./hand
+import ./point { Point, units }
 import ./reindeer { Calves, Herd }
+import ./stains { Petals, Storm }
 import ./winding
 
 pub view Picture() {
@@ -18,10 +23,24 @@ pub view Picture() {
       on.pointercancel={hand.cancel(event)}
     >
       <g class="ground" transform="scale({camera.zoom_at(winding.now)})">
+        <Petals now={winding.now} tally={winding.tally}/>
         <Herd now={winding.now}/>
+        <Storm tally={winding.tally}/>
         <Calves now={winding.now}/>
         <Fences now={winding.now}/>
       </g>
+      for family in Family.all { <PenName family={family} now={winding.now}/> }
     </svg>
   </div>
+}
+
+// A name lies across its pen's tip, whichever way up is easier to read.
+view PenName(family: Family, now: Tick) {
+  live distance = units(pen_at(family, now).tip()) * camera.zoom_at(now) + 20.0
+  live at = Point.toward(F64(family.gate_degrees)) * @distance
+  live tilt = (family.gate_degrees + 90) % 180 - 90
+
+  <text class="{family.name}" transform="translate({@at.coordinates()}) rotate({@tilt})">
+    {family.title}
+  </text>
 }

@@ -41,6 +41,11 @@ pub fn dabs(tab: BrowserTab) -> List<(Point, Text)> {
   found
 }
 
+// The figures beside the corral, each pen, and the whole herd.
+pub fn counts_shown(tab: BrowserTab) -> List<Int> {
+  tab.texts(css("dl dd")).filter_map(text => text.to_int())
+}
+
 // A point is inside an outline if a ray from it crosses an odd number of edges.
 pub fn is_inside(point: Point, outline: [Point]) -> Bool {
   var crossings = 0

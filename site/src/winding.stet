@@ -1,5 +1,7 @@
 // The moment that the page shows, and all that moves it.
+import ./animal { Tally }
 import ./day { Tick, dusk }
+import ./herd
 import ./reel { Reel }
 
 // Speeds are in ticks a millisecond. Playing the whole day takes a minute and a half.
@@ -9,6 +11,7 @@ const rush_speed = 45.0
 var day_reel = Reel {}
 
 pub live now: Tick = @day_reel.now
+pub live tally = Tally.of(herd.animals, @now)
 pub live is_playing = @day_reel.drive == :running(dusk, play_speed)
 live is_moving = @day_reel.drive is not :still
 

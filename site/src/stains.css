@@ -1,0 +1,3 @@
+.petal { fill: var(--pigment); stroke: var(--pigment); }
+
+stop { stop-color: var(--storm); }

@@ -1,0 +1,48 @@
+// The paint that gathers in each enclosure, which is as strong as the crowd that's there.
+import ./animal { Tally }
+import ./day { Tick }
+import ./family { Family }
+import ./fences { pen_walls }
+import ./ground { Pen, corral_radius, pen_at }
+import ./point { path_through, units }
+
+// A petal is glazed at each of these percentages of its spread, so it's deepest at the gate.
+const glazes = [100, 72, 44, 18]
+
+pub view Petals(now: Tick, tally: Tally) {
+  for family in Family.all {
+    <Petal
+      pen={pen_at(family, now)}
+      strength={F64(tally.in_pen(family)) / F64(family.head_count())}
+    />
+  }
+}
+
+view Petal(pen: Pen, strength: F64) {
+  <g
+    class="petal {pen.family.name}"
+    fill-opacity={0.12 * strength.sqrt()}
+    stroke-opacity={0.14 * strength}
+  >
+    for percent in glazes {
+      <path d={path_through(pen_walls(Pen { ..pen, spread: pen.spread * percent / 100 }))}/>
+    }
+  </g>
+}
+
+pub view Storm(tally: Tally) {
+  live strength = F64(tally.in_corral) / F64(tally.total())
+
+  <radialGradient id="storm">
+    <stop offset={0.8 - 0.8 * @strength.sqrt()} stop-opacity="0"/>
+    <stop offset={0.85 - 0.45 * @strength} stop-opacity="0.46"/>
+    <stop offset="0.86" stop-opacity="0.4"/>
+    <stop offset="1" stop-opacity="0"/>
+  </radialGradient>
+  <circle
+    class="storm"
+    r={units(corral_radius)}
+    fill="url(#storm)"
+    fill-opacity={@strength * @strength}
+  />
+}

@@ -1,0 +1,38 @@
+section {
+  grid-area: tally;
+  z-index: 1;
+  justify-self: end;
+  align-self: start;
+  width: 12rem;
+  margin-top: 2rem;
+}
+
+dl { display: grid; gap: 0.1rem; margin: 0; }
+dl > div { display: flex; justify-content: space-between; }
+dt, dd { margin: 0; color: inherit; font-size: 1rem; font-weight: inherit; }
+
+/* Each swatch fills with its color as that enclosure fills with animals. */
+div:not(.total) > dt::before {
+  content: "";
+  display: inline-block;
+  width: 1.9rem;
+  height: 0.7rem;
+  margin-right: 0.6rem;
+  border: 1px solid var(--pigment);
+  border-radius: 1rem 0;
+  background: linear-gradient(90deg, var(--pigment) var(--filled), transparent 0);
+  opacity: 0.8;
+}
+
+.corral { --pigment: var(--storm); }
+
+.total {
+  margin-top: 0.3rem;
+  padding-top: 0.3rem;
+  border-top: 1px solid var(--soft-ink);
+  font-style: italic;
+}
+
+@media (width < 1000px) {
+  section { width: 100%; margin-top: 1.5rem; }
+}
