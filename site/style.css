@@ -8,7 +8,8 @@
   --font-size: 17px;
   --ink: #2c3347;
   --soft-ink: #545c74;
-  --storm: #5d677e;
+  --storm: #586682;
+  --shade: #4a5fa5;
   --timber: #5b4c48;
   --snow: #f5f5f7;
 }
@@ -27,4 +28,11 @@ body {
 
 p { margin: 0; }
 
-button { border-radius: 2rem; }
+button {
+  border: 1px solid #2c334740;
+  border-radius: 2rem;
+  background: #ffffff70;
+  color: var(--ink);
+}
+
+button:enabled:hover { background: white; }

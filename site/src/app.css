@@ -12,6 +12,16 @@ main {
   color: var(--ink);
 }
 
+/* The paper's tooth shows through the paint, and stays under the words. */
+main::after {
+  content: "";
+  position: fixed;
+  inset: 0;
+  background: url(../paper.svg);
+  pointer-events: none;
+  will-change: transform;
+}
+
 header {
   grid-area: title;
   z-index: 1;

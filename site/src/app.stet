@@ -1,6 +1,7 @@
 import widgets/shortcuts { Command, Listener }
 import ./clock_panel { ClockPanel }
 import ./day { dawn, dusk, minute }
+import ./light { Daylight }
 import ./picture { Picture }
 import ./tally_panel { TallyPanel }
 import ./winding
@@ -28,6 +29,7 @@ fn press_key(event: KeyEvent) {
 
 view Page() {
   <main class="light" on.keydown={press_key(event)}>
+    <Daylight sun={winding.sun_now}/>
     <header>
       <h1>"Unstirring the Herd"</h1>
       <p>"Five families’ reindeer have grazed as one herd since summer. Today they’re sorted."</p>

@@ -1,4 +1,5 @@
 .picture {
+  position: relative;
   grid-area: picture;
   align-self: center;
 }

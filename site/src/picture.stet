@@ -1,14 +1,19 @@
 // The corral from high above. Every layer is drawn from the time alone.
+import ./animal { Tally }
 import ./camera { reach }
 import ./day { Tick }
 import ./family { Family }
 import ./fences { Fences }
 import ./ground { pen_at }
 import ./hand
+import ./light { Glow, Shadows }
 import ./point { Point, units }
 import ./reindeer { Calves, Herd }
 import ./stains { Petals, Storm }
+import ./sun { Sun }
+import ./weather { Weather }
 import ./winding
+import ./woods { Woods }
 
 pub view Picture() {
   <div class="picture">
@@ -22,16 +27,24 @@ pub view Picture() {
       on.pointerup={hand.lift(event)}
       on.pointercancel={hand.cancel(event)}
     >
-      <g class="ground" transform="scale({camera.zoom_at(winding.now)})">
-        <Petals now={winding.now} tally={winding.tally}/>
-        <Herd now={winding.now}/>
-        <Storm tally={winding.tally}/>
-        <Calves now={winding.now}/>
-        <Fences now={winding.now}/>
-      </g>
+      <Ground now={winding.now} tally={winding.tally} sun={winding.sun_now}/>
+      <Glow sun={winding.sun_now}/>
       for family in Family.all { <PenName family={family} now={winding.now}/> }
     </svg>
   </div>
+}
+
+view Ground(now: Tick, tally: Tally, sun: Sun) {
+  <g class="ground" transform="scale({camera.zoom_at(now)})">
+    <Woods sun={sun} horizon={1.2 * reach / camera.zoom_at(now)}/>
+    <Petals now={now} tally={tally}/>
+    <Shadows now={now} sun={sun}/>
+    <Herd now={now}/>
+    <Storm tally={tally}/>
+    <Fences now={now}/>
+    <Weather now={now}/>
+    <Calves now={now}/>
+  </g>
 }
 
 // A name lies across its pen's tip, whichever way up is easier to read.

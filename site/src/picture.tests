@@ -23,3 +23,11 @@ test "every calf is drawn unpainted in the corral at dawn, and painted in its mo
     expect numbers(attribute(tab, calf, "style")) == [1.0]
   }
 }
+
+test "the sun crosses from left to right, and the shadows swing the other way" {
+  tab = open_tab("/")
+  (minutes, side) = each((0, -1.0), (360, 1.0))
+  set_minutes(tab, minutes)
+  expect numbers(attribute(tab, ".sun", "cx"))[0] * side > 400.0
+  expect points(attribute(tab, ".of-herd", "d"))[1].x * side < -15.0
+}

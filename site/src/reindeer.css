@@ -7,7 +7,7 @@
 
 .dabs path {
   fill: var(--pigment);
-  fill-opacity: 0.6;
+  fill-opacity: 0.56;
 }
 
 .calf {

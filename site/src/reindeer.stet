@@ -34,14 +34,14 @@ fn Coat.numbered(number: Size) -> Coat {
 }
 
 pub view Herd(now: Tick) {
-  <g class="dabs">
-    for i, coat in coats key i {
-      <path class="{coat.family.name}" d={coat.routes.map(route => dab(route, now)).join("")}/>
-    }
-  </g>
   <g class="washes">
     for i, coat in coats key i {
       <path class="{coat.family.name}" d={coat.routes.map(route => wash(route, now)).join("")}/>
+    }
+  </g>
+  <g class="dabs">
+    for i, coat in coats key i {
+      <path class="{coat.family.name}" d={coat.routes.map(route => dab(route, now)).join("")}/>
     }
   </g>
 }

@@ -1,13 +1,17 @@
 // The paint that gathers in each enclosure, which is as strong as the crowd that's there.
 import ./animal { Tally }
-import ./day { Tick }
+import ./day { Tick, dawn, minute }
 import ./family { Family }
 import ./fences { pen_walls }
 import ./ground { Pen, corral_radius, pen_at }
+import ./herd
 import ./point { path_through, units }
+import ./route { Route }
 
 // A petal is glazed at each of these percentages of its spread, so it's deepest at the gate.
 const glazes = [100, 72, 44, 18]
+
+const tracks_per_family = 10
 
 pub view Petals(now: Tick, tally: Tally) {
   for family in Family.all {
@@ -28,6 +32,21 @@ view Petal(pen: Pen, strength: F64) {
       <path d={path_through(pen_walls(Pen { ..pen, spread: pen.spread * percent / 100 }))}/>
     }
   </g>
+  <Tracks family={pen.family} strength={strength}/>
+}
+
+// The last lap that some of a family's animals ran, which is left in the snow as the corral clears.
+view Tracks(family: Family, strength: F64) {
+  live routes = herd.grown.filter(route => route.family == family)[..tracks_per_family]
+  live laps = @routes.map(last_lap).join("")
+
+  <path class="tracks {family.name}" d={@laps} stroke-opacity={0.3 * strength * strength}/>
+}
+
+fn last_lap(route: Route) -> Text {
+  path_through(
+    List.filled_by(48, step => route.spot_at(max(route.leaves - step * minute / 2, dawn)))
+  )
 }
 
 pub view Storm(tally: Tally) {

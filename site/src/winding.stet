@@ -3,6 +3,7 @@ import ./animal { Tally }
 import ./day { Tick, dusk }
 import ./herd
 import ./reel { Reel }
+import ./sun { Sun }
 
 // Speeds are in ticks a millisecond. Playing the whole day takes a minute and a half.
 const play_speed = 4.0
@@ -12,6 +13,7 @@ var day_reel = Reel {}
 
 pub live now: Tick = @day_reel.now
 pub live tally = Tally.of(herd.animals, @now)
+pub live sun_now = Sun.at(@now)
 pub live is_playing = @day_reel.drive == :running(dusk, play_speed)
 live is_moving = @day_reel.drive is not :still
 

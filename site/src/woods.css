@@ -1,0 +1,2 @@
+#misty-shade stop { stop-color: var(--shade); }
+#misty-needles stop { stop-color: #43606b; }
