@@ -1,12 +1,17 @@
 // What the pointer does to the picture.
 import extra/gestures { Flick, Motion, Pointers }
 import ./camera
+import ./following
+import ./herd
 import ./point { Point }
 import ./reel { ticks_stirred }
 import ./winding
 
 // This close to the middle, a tiny move would be a huge turn, so it counts for nothing.
 const eye_radius = 30.0
+
+// A calf is a speck, so a touch within this many pixels of one counts.
+const touch_reach = 20.0
 
 var pointers = Pointers()
 var flick = Flick()
@@ -25,8 +30,10 @@ pub fn press(event: PointerEvent) {
 }
 
 pub fn move(event: PointerEvent) {
+  if not @is_holding { following.hover(calf_under(event)) }
   if @holder != event.id { return }
   motion = @pointers.move(event) else return
+  following.hover(none)
   @flick.add(motion, event.time_stamp)
   winding.turn(ticks_in_stroke(event, Point { x: motion.dx, y: motion.dy }))
 }
@@ -34,8 +41,9 @@ pub fn move(event: PointerEvent) {
 pub fn lift(event: PointerEvent) {
   if @holder != event.id { return }
   @holder = none
-  @pointers.lift(event)
-  if @flick.speed(event.time_stamp) is some((x, y)) {
+  if @pointers.lift(event) {
+    following.follow(calf_under(event))
+  } else if @flick.speed(event.time_stamp) is some((x, y)) {
     winding.spin(F64(ticks_in_stroke(event, Point { x, y })))
   }
 }
@@ -44,6 +52,11 @@ pub fn cancel(event: PointerEvent) {
   if @holder != event.id { return }
   @holder = none
   @pointers.cancel(event)
+}
+
+fn calf_under(event: PointerEvent) -> Int? {
+  zoom = camera.zoom_at(winding.now)
+  herd.calf_near(in_frame(event) / zoom, touch_reach * pixel_size(event) / zoom, winding.now)
 }
 
 // How far the day is wound by a stroke of so many pixels, which ends at the event.

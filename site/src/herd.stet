@@ -1,10 +1,11 @@
 // The herd that the page shows. It's drawn from a fixed seed, so every visitor sees the same day.
 import random
 import ./animal { Animal }
-import ./day { dusk, minute }
+import ./day { Tick, dusk, minute }
 import ./family { Family }
 import ./ground { degree }
 import ./pair { Pair }
+import ./point { Point }
 import ./route { Departure, Route, drift_time }
 import ./share { mix, whole }
 
@@ -31,6 +32,13 @@ pub const grown: List<Route> = todays_herd.loners + pairs.map(pair => pair.mothe
 
 pub const animals: List<Animal> =
   grown.map(route => Animal.grown(route)) + pairs.map(pair => Animal.calf(pair))
+
+// The place in `pairs` of the calf that's nearest to a point, if any is within reach.
+pub fn calf_near(point: Point, reach: F64, now: Tick) -> Int? {
+  distances = pairs.map(pair => Point.of(pair.calf_spot_at(now)).distance_to(point))
+  nearest = try distances.min()
+  if nearest <= reach { distances.find(nearest) } else { none }
+}
 
 fn Herd.gather(seed: Int) -> Herd {
   var rng = random.new(seed), herd = Herd {}

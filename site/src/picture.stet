@@ -4,13 +4,15 @@ import ./camera { reach }
 import ./day { Tick }
 import ./family { Family }
 import ./fences { Fences }
+import ./following
 import ./ground { pen_at }
 import ./hand
 import ./light { Glow, Shadows }
 import ./point { Point, units }
 import ./reindeer { Calves, Herd }
-import ./stains { Petals, Storm }
+import ./stains { Petals, Storm, Veil }
 import ./sun { Sun }
+import ./trails { Halo, Trails }
 import ./weather { Weather }
 import ./winding
 import ./woods { Woods }
@@ -22,6 +24,8 @@ pub view Picture() {
       role="img"
       aria-label="The herd, seen from above"
       class.held={hand.is_holding}
+      class.over-calf={following.hovered_pair is not none}
+      on.pointerleave={following.hover(none)}
       on.pointerdown={hand.press(event)}
       on.pointermove={hand.move(event)}
       on.pointerup={hand.lift(event)}
@@ -41,9 +45,14 @@ view Ground(now: Tick, tally: Tally, sun: Sun) {
     <Shadows now={now} sun={sun}/>
     <Herd now={now}/>
     <Storm tally={tally}/>
-    <Fences now={now}/>
     <Weather now={now}/>
+    if following.hovered_pair is some(pair) {
+      <Halo at={Point.of(pair.calf_spot_at(now))} radius={10.0}/>
+    }
     <Calves now={now}/>
+    if following.followed_pair is not none { <Veil now={now}/> }
+    <Fences now={now}/>
+    if following.followed_pair is some(pair) { <Trails pair={pair} now={now}/> }
   </g>
 }
 

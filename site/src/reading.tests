@@ -27,6 +27,11 @@ pub fn position(tab: BrowserTab, selector: Str) -> Point {
   points(attribute(tab, selector, "transform"))[0]
 }
 
+// Where an animal is in the picture's frame, which is what the pointer's steps take.
+pub fn position_in_frame(tab: BrowserTab, selector: Str) -> Point {
+  position(tab, selector) * numbers(attribute(tab, ".ground", "transform"))[0]
+}
+
 // Where each grown animal is drawn, and the classes that color it.
 pub fn dabs(tab: BrowserTab) -> List<(Point, Text)> {
   var found = List<(Point, Text)>()

@@ -52,7 +52,7 @@ pub view Calves(now: Tick) {
   </g>
 }
 
-view Calf(pair: Pair, now: Tick) {
+pub view Calf(pair: Pair, now: Tick) {
   live at = Point.of(pair.calf_spot_at(now))
   live paint = fraction(pair.paint_at(now))
 
@@ -64,7 +64,7 @@ view Calf(pair: Pair, now: Tick) {
   />
 }
 
-fn dab(route: Route, now: Tick) -> Text {
+pub fn dab(route: Route, now: Tick) -> Text {
   shapes.reindeer(Point.of(route.spot_at(now)), heading(:grown(route), now))
 }
 

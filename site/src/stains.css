@@ -2,3 +2,9 @@
 .tracks { fill: none; stroke: var(--pigment); stroke-width: 1.2; }
 
 stop { stop-color: var(--storm); }
+
+.veil { fill: var(--snow); fill-opacity: 0.62; animation: settle 300ms; }
+
+@keyframes settle {
+  from { fill-opacity: 0; }
+}

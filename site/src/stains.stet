@@ -65,3 +65,11 @@ pub view Storm(tally: Tally) {
     fill-opacity={@strength * @strength}
   />
 }
+
+// This pales the rest of the herd while one pair is followed.
+pub view Veil(now: Tick) {
+  <g class="veil">
+    <circle r={units(corral_radius)}/>
+    for family in Family.all { <path d={path_through(pen_walls(pen_at(family, now)))}/> }
+  </g>
+}

@@ -1,0 +1,74 @@
+import test_tabs { BrowserTab, css, open_tab }
+import ./herd
+import ./reading {
+  attribute, is_inside, picture, points, position, position_in_frame, set_minutes, time_shown,
+}
+
+with test_tabs
+
+const a_calf = ".calves .calf:nth-child(30)"
+
+fn touch(tab: BrowserTab, point: Point) {
+  tab.finger_down(picture, point.x, point.y)
+  tab.finger_up()
+}
+
+test "touching a calf shows its trail without moving the day, and touching bare snow hides it" {
+  tab = open_tab("/")
+  set_minutes(tab, each(0, 340))
+  time = time_shown(tab)
+  touch(tab, position_in_frame(tab, a_calf))
+  expect position(tab, ".trails .calf") == position(tab, a_calf)
+  expect points(attribute(tab, ".of-calf .behind", "d")).last() == position(tab, a_calf)
+  expect time_shown(tab) == time
+
+  touch(tab, Point { x: 0.0, y: -480.0 })
+  expect tab.count(css(".trails")) == 0
+}
+
+test "a stir that starts on a calf doesn't follow it, and a stir doesn't lose one either" {
+  tab = open_tab("/")
+  set_minutes(tab, 0)
+  for followed in [0, 1] {
+    start = position_in_frame(tab, a_calf)
+    if followed == 1 { touch(tab, start) }
+    tab.finger_down(picture, start.x, start.y)
+    tab.finger_move(picture, start.x + 90.0, start.y + 90.0)
+    tab.finger_up()
+    set_minutes(tab, 0)
+    expect tab.count(css(".trails")) == followed
+  }
+}
+
+test "the two trails start apart in the corral, and end together in the pen" {
+  tab = open_tab("/")
+  set_minutes(tab, 0)
+  start = position(tab, a_calf)
+  touch(tab, position_in_frame(tab, a_calf))
+  set_minutes(tab, 360)
+  calf = points(attribute(tab, ".of-calf .behind", "d"))
+  mother = points(attribute(tab, ".of-mother .behind", "d"))
+  expect calf[0] == start and start.distance_to(mother[0]) > 80.0
+  expect 0.0 < calf[900].distance_to(mother[900]) < 15.0 and calf[900].length() > 210.0
+}
+
+test "the way ahead leads into the mother's pen, and is never drawn through its wall" {
+  tab = open_tab("/")
+  set_minutes(tab, 0)
+  touch(tab, position_in_frame(tab, a_calf))
+  walls = points(attribute(tab, ".{herd.pairs[29].mother.family.name} .cloth", "d"))
+  beyond_gate =
+    points(attribute(tab, ".of-calf .ahead", "d")).filter(point => point.length() > 210.0)
+  expect beyond_gate.size > 0
+  expect beyond_gate.filter(point => not is_inside(point, walls)) == []
+}
+
+test "the calf under the mouse is ringed" {
+  tab = open_tab("/")
+  set_minutes(tab, 0)
+  at = position_in_frame(tab, a_calf)
+  tab.point_at(picture, at.x, at.y)
+  expect tab.count(css(".halo")) == 1
+  tab.hover("Play")
+  expect tab.count(css(".halo")) == 0
+}
