@@ -26,7 +26,7 @@ body {
   font-variant-numeric: lining-nums tabular-nums;
 }
 
-p { margin: 0; }
+p { margin: 0; color: var(--soft-ink); line-height: 1.35; }
 
 button {
   border: 1px solid #2c334740;

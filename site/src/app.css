@@ -38,8 +38,6 @@ h1 {
   letter-spacing: -0.02em;
 }
 
-header p { color: var(--soft-ink); line-height: 1.35; }
-
 @media (width < 1000px) {
   main {
     grid-template: "title title" "picture picture" "clock clock" "calf tally" 1fr / 1fr 1fr;

@@ -1,18 +1,21 @@
 import widgets/shortcuts { Command, Listener }
+import ./calf_panel { CalfPanel }
 import ./clock_panel { ClockPanel }
 import ./day { dawn, dusk, minute }
+import ./following
 import ./light { Daylight }
 import ./picture { Picture }
 import ./tally_panel { TallyPanel }
 import ./winding
 
-type Shortcut = earlier | later | to_dawn | to_dusk
+type Shortcut = earlier | later | to_dawn | to_dusk | let_go
 
 const commands: List<Command<Shortcut>> = [
   Command { id: :earlier, label: "A minute earlier", keys: "left" },
   Command { id: :later, label: "A minute later", keys: "right" },
   Command { id: :to_dawn, label: "Dawn", keys: "home" },
   Command { id: :to_dusk, label: "Dusk", keys: "end" },
+  Command { id: :let_go, label: "Stop following", keys: "escape" },
 ]
 
 var listener = Listener()
@@ -24,6 +27,7 @@ fn press_key(event: KeyEvent) {
     :later => winding.turn(minute)
     :to_dawn => winding.jump_to(dawn)
     :to_dusk => winding.jump_to(dusk)
+    :let_go => following.follow(none)
   }
 }
 
@@ -36,6 +40,7 @@ view Page() {
     </header>
     <Picture/>
     <ClockPanel/>
+    <CalfPanel/>
     <TallyPanel tally={winding.tally}/>
   </main>
 }

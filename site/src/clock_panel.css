@@ -8,7 +8,8 @@ section {
   padding-bottom: 2rem;
 }
 
-.time { font-size: 2.8rem; line-height: 1; }
+.time { color: var(--ink); font-size: 2.8rem; line-height: 1; }
+.caption { min-height: 2lh; }
 
 input { width: 100%; }
 

@@ -1,6 +1,7 @@
 // The time of day, and the ways to change it without stirring.
 import icons { Icon }
 import ./day { dawn, dusk, minute }
+import ./story
 import ./winding
 
 pub view ClockPanel() {
@@ -8,6 +9,7 @@ pub view ClockPanel() {
 
   <section aria-label="The day">
     <p class="time">{@time}</p>
+    <p class="caption">{story.of_herd(winding.tally)}</p>
     <input
       type="range"
       aria-label="Time of day"

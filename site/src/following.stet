@@ -1,6 +1,7 @@
 // Which calf is being followed, and which one the pointer is over. Both are places in herd.pairs.
 import ./herd
 import ./pair { Pair }
+import ./winding
 
 var followed: Int? = none
 var hovered: Int? = none
@@ -10,3 +11,9 @@ pub live hovered_pair: Pair? = @hovered.map(index => herd.pairs[index])
 
 pub fn follow(calf: Int?) { @followed = calf }
 pub fn hover(calf: Int?) { @hovered = calf }
+
+// The pairs are in the order in which they meet, so this starts with the next calf to be found.
+pub fn follow_next() {
+  first_lost = herd.pairs.partition_point(pair => pair.meets <= winding.now)
+  @followed = (@followed.map(index => index + 1) else first_lost) % herd.pairs.size
+}

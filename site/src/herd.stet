@@ -16,7 +16,7 @@ const string_gap = 1_100
 const first_meeting = 25 * minute
 
 const calf_names = """
-  Thimble Flurry Soot Pebble Ember Tuft Sleet Burr Wisp Kettle Button Rime Twig Smudge Lichen
+  Thimble Flurry Soot Pebble Ember Tuft Sleet Burr Wisp Kettle Nettle Rime Twig Smudge Lichen
   Mitten Spark Drift Crumb Sedge Whisk Flint Tansy Hush Bobbin Squall Moss Nib Cinder Catkin
   Puddle Glim Sorrel Scamp Thaw Pipit Tinder Frost Dipper Fleck Willow Skip Bramble Wren Ripple
   Toggle Mica Gust Sprig Bunting Ladle Haze Tussock Echo Plover Inkling Birch Dapple Yarrow Dot

@@ -23,10 +23,11 @@ pub data Pair {
 // When the two have run a lap side by side.
 pub fn Pair.lap_ends(self) -> Tick { @meets + @mother.lap_time }
 
-// How much of its family's color the calf has taken on.
-pub fn Pair.paint_at(self, now: Tick) -> Share {
-  progress(now + 1, @lap_ends(), @lap_ends() + soak_time)
-}
+// When the calf's color has soaked in.
+pub fn Pair.fully_painted(self) -> Tick { @lap_ends() + soak_time }
+
+// How much of its family's color the calf has taken on. The first trace shows as the lap ends.
+pub fn Pair.paint_at(self, now: Tick) -> Share { progress(now + 1, @lap_ends(), @fully_painted()) }
 
 pub fn Pair.calf_spot_at(self, now: Tick) -> Spot {
   claim result.is_in_corral() == not @mother.has_left(now)

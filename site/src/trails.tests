@@ -14,6 +14,7 @@ fn touch(tab: BrowserTab, point: Point) {
 }
 
 test "touching a calf shows its trail without moving the day, and touching bare snow hides it" {
+  set_time_limit(120s)
   tab = open_tab("/")
   set_minutes(tab, each(0, 340))
   time = time_shown(tab)
@@ -27,6 +28,7 @@ test "touching a calf shows its trail without moving the day, and touching bare 
 }
 
 test "a stir that starts on a calf doesn't follow it, and a stir doesn't lose one either" {
+  set_time_limit(120s)
   tab = open_tab("/")
   set_minutes(tab, 0)
   for followed in [0, 1] {

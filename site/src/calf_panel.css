@@ -1,0 +1,53 @@
+section {
+  grid-area: calf;
+  z-index: 1;
+  place-self: end;
+  display: grid;
+  gap: 0.8rem;
+  width: 13.5rem;
+  padding-bottom: 2rem;
+}
+
+.biography { display: grid; gap: 0.5rem; }
+
+h2 { margin: 0; font-size: 2rem; font-weight: 400; font-style: italic; line-height: 1; }
+
+.stage { min-height: 2lh; color: var(--ink); }
+
+.key { display: flex; gap: 0.9rem; font-size: 0.9rem; }
+
+.key span::before {
+  content: "";
+  display: inline-block;
+  width: 1.3rem;
+  margin-right: 0.35rem;
+  vertical-align: middle;
+}
+
+.of-calf::before { border-top: 1.5px solid var(--ink); }
+.of-mother::before { border-top: 3px solid var(--pigment); }
+
+.milestones { display: grid; gap: 0.25rem; }
+
+.milestones button {
+  display: flex;
+  align-items: center;
+  gap: 0.5rem;
+  padding: 0.2rem 0.8rem 0.2rem 0.6rem;
+}
+
+.milestones button::before {
+  content: "";
+  width: 0.7rem;
+  height: 0.7rem;
+  border: 1px solid var(--pigment);
+  border-radius: 50%;
+}
+
+.milestones .passed::before { background: var(--pigment); }
+
+time { margin-left: auto; }
+
+@media (width < 1000px) {
+  section { place-self: start; width: 100%; padding: 1.5rem 0 0; }
+}

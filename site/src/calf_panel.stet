@@ -1,0 +1,44 @@
+// An invitation to follow a calf, or the story of the one that's being followed.
+import ./day { Tick }
+import ./following
+import ./herd
+import ./pair { Pair }
+import ./story
+import ./winding
+
+pub view CalfPanel() {
+  live is_following = following.followed_pair is not none
+
+  <section aria-label="The calves">
+    if following.followed_pair is some(pair) {
+      <Biography pair={pair} now={winding.now}/>
+    } else {
+      <p>"{story.of_calves(herd.pairs, winding.now)} Touch a calf to see the pair’s paths."</p>
+    }
+    <div class="row">
+      <button on.click={following.follow_next()}>
+        if @is_following { "Another calf" } else { "Follow a calf" }
+      </button>
+      if @is_following {
+        <button on.click={following.follow(none)}>"Let go"</button>
+      }
+    </div>
+  </section>
+}
+
+view Biography(pair: Pair, now: Tick) {
+  <div class="biography {pair.mother.family.name}">
+    <h2 aria-live="polite">{pair.calf_name}</h2>
+    <p class="key">
+      <span class="of-calf">"its path"</span> <span class="of-mother">"its mother’s"</span>
+    </p>
+    <p class="stage">{story.of_pair(pair, now)}</p>
+    <div class="milestones">
+      for (title, tick) in story.milestones(pair) key title {
+        <button class="plain" class.passed={now >= tick} on.click={winding.rush_to(tick)}>
+          "{title} " <time>{day.clock(tick)}</time>
+        </button>
+      }
+    </div>
+  </div>
+}

@@ -1,0 +1,46 @@
+import test_tabs { css, open_tab, wait }
+import ./herd
+import ./reading { position, set_minutes, time_shown }
+
+with test_tabs
+
+test "Follow a calf picks the next to be found, and each milestone winds to that moment" {
+  tab = open_tab("/")
+  tab.set_frame_rate(5)
+  set_minutes(tab, 90)
+  tab.click("Follow a calf")
+  expect tab.texts(css("h2")) == ["Nettle"]
+  expect tab.has_text(css(".stage"), "Lost in the whirl") and tab.count(css(".passed")) == 0
+
+  tab.click("Goes home 11:45")
+  wait(3s)
+  expect time_shown(tab) == "11:45" and tab.has_text(css(".stage"), "Home in the Cloudberry pen")
+  expect position(tab, ".trails .calf").length().is_near(210.0, 0.1)
+
+  tab.click("Meets her 10:30")
+  wait(3s)
+  expect time_shown(tab) == "10:30" and tab.has_text(css(".stage"), "Found her!")
+
+  tab.click("Has its color 11:11")
+  wait(2s)
+  expect tab.has_text(css(".stage"), "A Cloudberry calf")
+  expect tab.texts(css(".passed")) == ["Meets her 10:30", "Has its color 11:11"]
+}
+
+test "Another calf goes through every calf, and then starts again" {
+  tab = open_tab("/")
+  set_minutes(tab, 360)
+  tab.click("Follow a calf")
+  for i in 0..=60 {
+    expect tab.texts(css("h2")) == [herd.pairs[i % 60].calf_name]
+    tab.click("Another calf")
+  }
+}
+
+test "Let go and Escape both stop following" {
+  tab = open_tab("/")
+  tab.click("Follow a calf")
+  expect tab.count(css(".trails")) == 1
+  if each(true, false) { tab.click("Let go") } else { tab.press("escape") }
+  expect tab.count(css(".trails")) == 0 and tab.is_visible("Follow a calf")
+}

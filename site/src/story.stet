@@ -1,0 +1,47 @@
+// The words that tell how the day is going.
+import ./animal { Tally }
+import ./day { Tick }
+import ./family { Family }
+import ./pair { Pair }
+
+pub fn of_herd(tally: Tally) -> Text {
+  unfinished = Family.all.filter(family => tally.in_pen(family) < family.head_count())
+  unopened = Family.all.count(family => tally.in_pen(family) == 0)
+
+  if unfinished.is_empty() {
+    return "Five families, and an empty corral. Now stir the other way."
+  }
+
+  if unfinished is [last] { return "Only {last.title}’s stragglers are still circling." }
+  if unopened == Family.all.size { return "One gray whirl, steaming in the first light." }
+  if unopened > 0 { return "One by one, the colors find their gates." }
+  if tally.in_corral * 2 > tally.total() {
+    return "All five pens are filling, and spread as they fill."
+  }
+
+  "The gray is thinning, and snow shows through the middle."
+}
+
+pub fn of_calves(pairs: [Pair], now: Tick) -> Text {
+  match pairs.count(pair => pair.paint_at(now) == 0) {
+    0 => "Every calf now wears its mother’s color."
+    1 => "One white speck is left: a calf still waiting for its color."
+    unpainted => "The {unpainted} white specks are calves, unpainted until they’ve run a lap beside their mothers."
+  }
+}
+
+pub fn of_pair(pair: Pair, now: Tick) -> Text {
+  family = pair.mother.family.title
+  if now < pair.meets { return "Lost in the whirl, and calling for its mother." }
+  if now < pair.lap_ends() { return "Found her! They’re running their lap side by side." }
+  if now < pair.mother.leaves { return "A {family} calf, keeping close until the gate." }
+  "Home in the {family} pen, at its mother’s flank."
+}
+
+pub fn milestones(pair: Pair) -> List<(Text, Tick)> {
+  [
+    ("Meets her", pair.meets),
+    ("Has its color", pair.fully_painted()),
+    ("Goes home", pair.mother.leaves),
+  ]
+}
