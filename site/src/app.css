@@ -1,5 +1,6 @@
 /* The picture is round, so on a wide screen the words sit in its four corners. */
 main {
+  position: relative;
   display: grid;
   grid-template:
     "title picture tally" auto
@@ -15,7 +16,7 @@ main {
 /* The paper's tooth shows through the paint, and stays under the words. */
 main::after {
   content: "";
-  position: fixed;
+  position: absolute;
   inset: 0;
   background: url(../paper.svg);
   pointer-events: none;

@@ -36,7 +36,10 @@ view Page() {
     <Daylight sun={winding.sun_now}/>
     <header>
       <h1>"Unstirring the Herd"</h1>
-      <p>"Five families’ reindeer have grazed as one herd since summer. Today they’re sorted."</p>
+      <p>
+        "Today five families sort their reindeer. "
+        "Stir the herd clockwise to wind the day forward, or the other way to wind it back."
+      </p>
     </header>
     <Picture/>
     <ClockPanel/>

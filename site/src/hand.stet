@@ -19,6 +19,7 @@ var flick = Flick()
 // The pointer that holds the herd. Any others are ignored until it lets go.
 var holder: Int? = none
 
+pub var has_stirred = false
 pub live is_holding = @holder is not none
 
 pub fn press(event: PointerEvent) {
@@ -34,6 +35,7 @@ pub fn move(event: PointerEvent) {
   if @holder != event.id { return }
   motion = @pointers.move(event) else return
   following.hover(none)
+  @has_stirred = true
   @flick.add(motion, event.time_stamp)
   winding.turn(ticks_in_stroke(event, Point { x: motion.dx, y: motion.dy }))
 }

@@ -84,3 +84,11 @@ test "a second finger is ignored, and an interrupted stir stays where it was" {
   tab.finger_move(picture, 0.0, 300.0)
   expect time_shown(tab) == "12:13" and tab.count(css(".held")) == 1
 }
+
+test "the arrow shows until the first stir, and doesn't come back" {
+  tab = open_tab("/")
+  set_minutes(tab, 0)
+  expect tab.count(css(".invitation")) == 1
+  stir(tab, [0, 60, 0])
+  expect time_shown(tab) == "9:00" and tab.count(css(".invitation")) == 0
+}

@@ -1,6 +1,6 @@
 /* The snow is peach toward a low sun and blue away from it, and whitens as the sun climbs. */
 .daylight {
-  position: fixed;
+  position: absolute;
   inset: 0;
   background: linear-gradient(
     var(--bearing),

@@ -1,12 +1,13 @@
 // The corral from high above. Every layer is drawn from the time alone.
 import ./animal { Tally }
 import ./camera { reach }
-import ./day { Tick }
+import ./day { Tick, minute }
 import ./family { Family }
 import ./fences { Fences }
 import ./following
 import ./ground { pen_at }
 import ./hand
+import ./invitation { Invitation }
 import ./light { Glow, Shadows }
 import ./point { Point, units }
 import ./reindeer { Calves, Herd }
@@ -18,6 +19,9 @@ import ./winding
 import ./woods { Woods }
 
 pub view Picture() {
+  live is_inviting =
+    not hand.has_stirred and winding.now < 20 * minute and following.followed_pair is none
+
   <div class="picture">
     <svg
       viewBox="{-reach} {-reach} {2.0 * reach} {2.0 * reach}"
@@ -35,6 +39,7 @@ pub view Picture() {
       <Glow sun={winding.sun_now}/>
       for family in Family.all { <PenName family={family} now={winding.now}/> }
     </svg>
+    if @is_inviting { <Invitation/> }
   </div>
 }
 

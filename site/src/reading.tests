@@ -2,7 +2,7 @@
 import test_tabs { BrowserTab, css }
 import ./point { Point }
 
-pub const picture: Text = css(".picture svg")
+pub const picture: Text = css("svg[role=img]")
 
 pub fn attribute(tab: BrowserTab, selector: Str, name: Str) -> Text {
   tab.attribute(css(selector), name) else panic("{selector} has no {name}")

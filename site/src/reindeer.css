@@ -12,8 +12,7 @@
 
 .calf {
   fill: color-mix(in srgb, var(--pigment) calc(var(--paint) * 100%), white);
-  fill-opacity: calc(1 - var(--paint) * 0.2);
-  stroke: color-mix(in srgb, var(--pigment) calc(var(--paint) * 100%), var(--ink));
+  stroke: color-mix(in srgb, var(--pigment) calc(var(--paint) * 60%), var(--ink));
   stroke-width: 0.6;
   stroke-opacity: 0.7;
 }

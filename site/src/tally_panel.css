@@ -3,7 +3,7 @@ section {
   z-index: 1;
   justify-self: end;
   align-self: start;
-  width: 12rem;
+  width: 13.5rem;
   margin-top: 2rem;
 }
 

@@ -8,6 +8,7 @@ import ./sun { Sun }
 // Speeds are in ticks a millisecond. Playing the whole day takes a minute and a half.
 const play_speed = 4.0
 const rush_speed = 45.0
+const opening_speed = 8.0
 
 var day_reel = Reel {}
 
@@ -31,6 +32,9 @@ pub fn spin(speed: F64) {
 }
 
 fn prefers_stillness() -> Bool { Window.matches_media("(prefers-reduced-motion: reduce)") }
+
+// The herd is still turning as the page opens, which shows that it can be moved.
+task open_with_a_spin { spin(opening_speed) }
 
 task keep_moving {
   run while @is_moving
