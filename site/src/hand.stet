@@ -1,6 +1,7 @@
 // What the pointer does to the picture.
 import extra/gestures { Flick, Motion, Pointers }
 import ./camera
+import ./day { Tick }
 import ./following
 import ./herd
 import ./point { Point }
@@ -13,8 +14,12 @@ const eye_radius = 30.0
 // A calf is a speck, so a touch within this many pixels of one counts.
 const touch_reach = 20.0
 
+// A circle in the picture's frame.
+data Fingertip { at: Point, reach: F64 }
+
 var pointers = Pointers()
 var flick = Flick()
+var hovering: Fingertip? = none
 
 // The pointer that holds the herd. Any others are ignored until it lets go.
 var holder: Int? = none
@@ -22,8 +27,16 @@ var holder: Int? = none
 pub var has_stirred = false
 pub live is_holding = @holder is not none
 
+pub live hovered_calf: Int? = if @hovering is some(tip) {
+  tip.calf_under(winding.now)
+} else {
+  none
+}
+
 pub fn press(event: PointerEvent) {
-  if event.button != 0 or (@is_holding and @holder != event.id) { return }
+  // A press that opens a menu, as Ctrl and a click does on a Mac, may never be reported as lifted.
+  if event.button != 0 or event.ctrl { return }
+  if @is_holding and @holder != event.id { return }
   @holder = event.id
   @pointers.press(event)
   @flick = Flick()
@@ -31,10 +44,10 @@ pub fn press(event: PointerEvent) {
 }
 
 pub fn move(event: PointerEvent) {
-  if not @is_holding { following.hover(calf_under(event)) }
+  if not @is_holding { @hovering = Fingertip.of(event) }
   if @holder != event.id { return }
   motion = @pointers.move(event) else return
-  following.hover(none)
+  @hovering = none
   @has_stirred = true
   @flick.add(motion, event.time_stamp)
   winding.turn(ticks_in_stroke(event, Point { x: motion.dx, y: motion.dy }))
@@ -44,7 +57,7 @@ pub fn lift(event: PointerEvent) {
   if @holder != event.id { return }
   @holder = none
   if @pointers.lift(event) {
-    following.follow(calf_under(event))
+    following.follow(Fingertip.of(event).calf_under(winding.now))
   } else if @flick.speed(event.time_stamp) is some((x, y)) {
     winding.spin(F64(ticks_in_stroke(event, Point { x, y })))
   }
@@ -56,9 +69,15 @@ pub fn cancel(event: PointerEvent) {
   @pointers.cancel(event)
 }
 
-fn calf_under(event: PointerEvent) -> Int? {
-  zoom = camera.zoom_at(winding.now)
-  herd.calf_near(in_frame(event) / zoom, touch_reach * pixel_size(event) / zoom, winding.now)
+pub fn leave() { @hovering = none }
+
+fn Fingertip.of(event: PointerEvent) -> Fingertip {
+  Fingertip { at: in_frame(event), reach: touch_reach * pixel_size(event) }
+}
+
+fn Fingertip.calf_under(self, now: Tick) -> Int? {
+  zoom = camera.zoom_at(now)
+  herd.calf_near(@at / zoom, @reach / zoom, now)
 }
 
 // How far the day is wound by a stroke of so many pixels, which ends at the event.

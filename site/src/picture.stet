@@ -1,4 +1,4 @@
-// The corral from high above. Every layer is drawn from the time alone.
+// The corral from high above. No layer remembers an earlier frame.
 import ./animal { Tally }
 import ./camera { reach }
 import ./day { Tick, minute }
@@ -7,6 +7,7 @@ import ./fences { Fences }
 import ./following
 import ./ground { pen_at }
 import ./hand
+import ./herd
 import ./invitation { Invitation }
 import ./light { Glow, Shadows }
 import ./point { Point, units }
@@ -28,8 +29,8 @@ pub view Picture() {
       role="img"
       aria-label="The herd, seen from above"
       class.held={hand.is_holding}
-      class.over-calf={following.hovered_pair is not none}
-      on.pointerleave={following.hover(none)}
+      class.over-calf={hand.hovered_calf is not none}
+      on.pointerleave={hand.leave()}
       on.pointerdown={hand.press(event)}
       on.pointermove={hand.move(event)}
       on.pointerup={hand.lift(event)}
@@ -51,8 +52,8 @@ view Ground(now: Tick, tally: Tally, sun: Sun) {
     <Herd now={now}/>
     <Storm tally={tally}/>
     <Weather now={now}/>
-    if following.hovered_pair is some(pair) {
-      <Halo at={Point.of(pair.calf_spot_at(now))} radius={10.0}/>
+    if hand.hovered_calf is some(calf) {
+      <Halo at={Point.of(herd.pairs[calf].calf_spot_at(now))} radius={10.0}/>
     }
     <Calves now={now}/>
     if following.followed_pair is not none { <Veil now={now}/> }

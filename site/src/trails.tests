@@ -65,11 +65,15 @@ test "the way ahead leads into the mother's pen, and is never drawn through its 
   expect beyond_gate.filter(point => not is_inside(point, walls)) == []
 }
 
-test "the calf under the mouse is ringed" {
+test "the calf under the mouse is ringed, until one of them moves away" {
   tab = open_tab("/")
   set_minutes(tab, 0)
   at = position_in_frame(tab, a_calf)
   tab.point_at(picture, at.x, at.y)
+  expect tab.count(css(".halo")) == 1
+  tab.press("end")
+  expect tab.count(css(".halo")) == 0
+  tab.press("home")
   expect tab.count(css(".halo")) == 1
   tab.hover("Play")
   expect tab.count(css(".halo")) == 0
