@@ -35,7 +35,7 @@ pub view Weather(now: Tick) {
     <stop offset="0.5" stop-color="white" stop-opacity="0.2"/>
     <stop offset="1" stop-color="white" stop-opacity="0"/>
   </radialGradient>
-  <g fill="url(#breath)">
+  <g class="breath" fill="url(#breath)">
     for i in 0..breathers {
       <Breath route={herd.grown[i * herd.grown.size / breathers]} now={now}/>
     }
