@@ -1,6 +1,6 @@
 import test_tabs { css, open_tab, wait }
 import ./herd
-import ./reading { position, set_minutes, time_shown }
+import ./reading { attribute, numbers, points, position, set_minutes, time_shown }
 
 with test_tabs
 
@@ -20,10 +20,14 @@ test "Follow a calf picks the next to be found, and each milestone winds to that
   tab.click("Meets her 10:30")
   wait(3s)
   expect time_shown(tab) == "10:30" and tab.has_text(css(".stage"), "Found her!")
+  mother = points(attribute(tab, ".trails .mother", "d"))[0]
+  expect position(tab, ".trails .calf").distance_to(mother) < 12.0
+  expect numbers(attribute(tab, ".trails .calf", "style")) == [0.0]
 
   tab.click("Has its color 11:11")
   wait(2s)
   expect tab.has_text(css(".stage"), "A Cloudberry calf")
+  expect numbers(attribute(tab, ".trails .calf", "style")) == [1.0]
   expect tab.texts(css(".passed")) == ["Meets her 10:30", "Has its color 11:11"]
 }
 

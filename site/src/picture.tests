@@ -79,3 +79,15 @@ test "the corral's fence is drawn with a gap at each gate, where that pen's wall
     expect rails.last() == points(attribute(tab, ".{next.name} .cloth", "d")).first()
   }
 }
+
+test "each family's name is just beyond the tip of its own pen" {
+  tab = open_tab("/")
+  set_minutes(tab, 150)
+  zoom = numbers(attribute(tab, ".ground", "transform"))[0]
+  for family in Family.all {
+    walls = points(attribute(tab, ".{family.name} .cloth", "d"))
+    tip = walls[walls.size / 2] * zoom
+    expect tab.texts(css("text.{family.name}")) == [family.title]
+    expect position(tab, "text.{family.name}").distance_to(tip).is_near(20.0, 0.2)
+  }
+}

@@ -1,5 +1,7 @@
 import test_tabs { css, open_tab }
-import ./reading { attribute, counts_shown, dabs, is_inside, points, position, set_minutes }
+import ./reading {
+  attribute, counts_shown, dabs, is_inside, numbers, points, position, set_minutes,
+}
 
 with test_tabs
 
@@ -17,6 +19,7 @@ test "the count moves from the corral to the pens, and the gray goes with it" {
   ]
   expect attribute(tab, ".storm", "fill-opacity") == "0"
   expect attribute(tab, ".petal.tarn", "fill-opacity") == "0.12"
+  expect numbers(attribute(tab, ".tarn dt", "style")) == [100.0]
 }
 
 test "each figure is the number of animals that are drawn inside that fence" {
