@@ -72,13 +72,15 @@ fn Route.radius_in_whirl(self, now: Tick) -> Int {
 fn Route.spot_in_pen(self, now: Tick) -> Spot {
   loop_time = 2 * @lap_time
   phase = now - @leaves + loop_time / 6
-  size = mix(700, 4_300, @lane) - @inset / 3
+
+  // The loops keep further in while the pen is small, so that a whole animal fits.
+  pen = pen_at(@family, now)
+  size = mix(700, mix(2_200, 4_200, pen.spread), @lane) - @inset / 3
   along = mix(5_200 - size, 5_200 + size, wave(phase, loop_time))
   across = mix(5_000 + size, 5_000 - size, ease(wave(phase + loop_time / 4, loop_time)))
 
   entered = progress(now, @leaves, @leaves + 11 * minute)
-  pen_at(@family, now)
-    .spot(mix(0, along, ease_out(entered)), mix(@gate_side, across, ease(entered)))
+  pen.spot(mix(0, along, ease_out(entered)), mix(@gate_side, across, ease(entered)))
 }
 
 // Whenever an animal is in the corral at one tick and out of it at the next, or the other way
