@@ -77,6 +77,7 @@ pub proof fn takes_color_only_after_a_lap(pair: Pair, now: Tick, during: Tick) {
   claim pair.calf_spot_at(end).bearing - pair.calf_spot_at(start).bearing >= full_turn
   claim if start <= during <= end { are_side_by_side(pair, during) }
 
+  // Once they've met, the calf is on the flank route, which laps with its mother and stays by her.
   route.runs_a_turn_in_a_lap_time(pair.flank_route(), start, end)
   if during <= end {
     route.keeps_alongside(pair.mother, pair.flank_route(), during)

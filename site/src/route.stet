@@ -97,7 +97,6 @@ pub proof fn runs_a_turn_in_a_lap_time(route: Route, start: Tick, end: Tick) {
   claim route.spot_at(end).bearing - route.spot_at(start).bearing == full_turn
 
   one_more_lap(time_at_full_speed(route.leaves - end), route.lap_time)
-  prove route.angle_left(start) == route.angle_left(end) + full_turn
 }
 
 proof fn one_more_lap(time: Int, lap_time: LapTime) {
