@@ -8,9 +8,6 @@ import ./point { Point }
 import ./reel { ticks_stirred }
 import ./winding
 
-// This close to the middle, a tiny move would be a huge turn, so it counts for nothing.
-const eye_radius = 30.0
-
 // A calf is a speck, so a touch within this many pixels of one counts.
 const touch_reach = 20.0
 
@@ -83,8 +80,7 @@ fn Fingertip.calf_under(self, now: Tick) -> Int? {
 // How far the day is wound by a stroke of so many pixels, which ends at the event.
 fn ticks_in_stroke(event: PointerEvent, stroke: Point) -> Int {
   to = in_frame(event)
-  from = to - stroke * pixel_size(event)
-  if min(from.length(), to.length()) < eye_radius { 0 } else { ticks_stirred(from, to) }
+  ticks_stirred(to - stroke * pixel_size(event), to)
 }
 
 fn in_frame(event: PointerEvent) -> Point {

@@ -69,6 +69,17 @@ test "a drag straight through the middle doesn't lurch" {
   expect time_shown(tab) == "12:00"
 }
 
+test "a drag across the middle winds as little in a few long strokes as in many short ones" {
+  tab = open_at_noon()
+  set_minutes(tab, 100)
+  long_strokes: List<Int> = [-200, -120, -40, 40, 120]
+  stops = each(long_strokes, [300], List.filled_by(60, step => -290 + 10 * step))
+  tab.point_at(picture, -300.0, 5.0)
+  tab.pointer_down()
+  for x in stops { tab.point_at(picture, F64(x), 5.0) }
+  expect time_shown(tab) == "10:38"
+}
+
 test "a second finger is ignored, and an interrupted stir stays where it was" {
   tab = open_at_noon()
   tab.finger_down(picture, 0.0, -300.0)

@@ -9,6 +9,9 @@ const least_spin = 0.2
 // A spin loses about two thirds of its speed in this many milliseconds.
 const spin_life = 800.0
 
+// This close to the middle, a tiny move would be a huge turn, so it counts for nothing.
+const eye_radius = 30.0
+
 pub type Drive = still | spinning(speed: F64) | running(to: Tick, speed: F64)
 
 pub data Reel { now: Tick = dawn, drive: Drive = :still }
@@ -46,14 +49,45 @@ pub fn Reel.advance(edit self, milliseconds: F64) {
   }
 }
 
-// How far a hand winds the day as it goes from one point to another, by the shorter way around the
-// corral's middle. A full circle is a typical lap, so that the herd keeps pace with the hand.
+// How far a hand winds the day as it goes straight from one point to another. A full circle is a
+// typical lap, so that the herd keeps pace with the hand. The stretch within the eye is left out,
+// even if the hand is so quick that both points lie outside it.
 pub fn ticks_stirred(from: Point, to: Point) -> Int {
-  half_lap = typical_lap / 2
-  (ticks_around(to) - ticks_around(from) + half_lap).floor_mod(typical_lap) - half_lap
+  match (first_in_eye(from, to), first_in_eye(to, from)) {
+    (some(entry), some(exit)) => ticks_between(from, entry) + ticks_between(exit, to)
+    else => ticks_between(from, to)
+  }
+}
+
+// The first point of a straight stroke that's in the eye, if any is.
+fn first_in_eye(from: Point, to: Point) -> Point? {
+  if from.length() <= eye_radius { return from }
+  length = from.distance_to(to)
+  if length == 0.0 { return none }
+
+  // The middle lies this far ahead along the stroke's line, and this far to its side.
+  forward = (to - from) / length
+  ahead = -(from.x * forward.x + from.y * forward.y)
+  aside = from.x * forward.y - from.y * forward.x
+  if ahead <= 0.0 or aside.abs() >= eye_radius { return none }
+
+  to_rim = ahead - (eye_radius * eye_radius - aside * aside).sqrt()
+  if to_rim <= length { from + forward * to_rim } else { none }
+}
+
+// This goes by the shorter way around the corral's middle.
+fn ticks_between(from: Point, to: Point) -> Int {
+  ticks = ticks_around(to) - ticks_around(from)
+  if ticks > typical_lap / 2 { return ticks - typical_lap }
+  if ticks < -typical_lap / 2 { return ticks + typical_lap }
+  ticks
 }
 
 // Each point is rounded by itself, so a stir that's retraced comes back to the very same tick.
 fn ticks_around(point: Point) -> Int {
   (point.degrees() / 360.0 * F64(typical_lap)).round().to_int_clamped(-typical_lap, typical_lap)
+}
+
+pub proof fn a_retraced_stroke_winds_back_as_far(from: Point, to: Point) {
+  claim ticks_stirred(to, from) == -ticks_stirred(from, to)
 }
