@@ -33,6 +33,23 @@ pub const grown: List<Route> = todays_herd.loners + pairs.map(pair => pair.mothe
 pub const animals: List<Animal> =
   grown.map(route => Animal.grown(route)) + pairs.map(pair => Animal.calf(pair))
 
+// There's only this one herd, so the build works these facts out by going through all of it.
+const has_each_mother_once: Bool = pairs.all(pair => {
+  grown.count(route => route == pair.mother) == 1
+    and pairs.count(other => other.mother == pair.mother) == 1
+})
+
+// The picture draws `grown` and `pairs`, and the tally counts `animals`.
+const counts_each_animal_once: Bool = animals.size == grown.size + pairs.size
+  and grown.all(route => animals.count(animal => animal == :grown(route)) == 1)
+  and pairs.all(pair => animals.count(animal => animal == :calf(pair)) == 1)
+
+pub proof fn is_whole() {
+  claim has_each_mother_once
+  claim counts_each_animal_once
+  claim animals.size == 450 and pairs.size == 60
+}
+
 // The place in `pairs` of the calf that's nearest to a point, if any is within reach.
 pub fn calf_near(point: Point, reach: F64, now: Tick) -> Int? {
   distances = pairs.map(pair => Point.of(pair.calf_spot_at(now)).distance_to(point))
