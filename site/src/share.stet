@@ -2,6 +2,8 @@
 // proved to stay within bounds.
 import math { pi }
 
+part proofs/share
+
 pub const whole = 10_000
 pub const half = 5_000
 
@@ -10,6 +12,8 @@ pub type Share = Int where 0 <= it <= whole
 // A length, an angle or a time. The limit is far beyond any of them, and rules out overflow.
 type Amount = Int where -1_000_000_000 <= it <= 1_000_000_000
 type Period = Int where 0 < it <= 1_000_000_000
+
+pub spec fn gap(a: Int, b: Int) -> Int { (a - b).abs() }
 
 // The number that lies `share` of the way from one number to another.
 pub fn mix(from: Amount, to: Amount, share: Share) -> Int {
@@ -48,11 +52,12 @@ pub fn ease(share: Share) -> Share { mix(ease_in(share), ease_out(share), share)
 // The prover can't follow a cosine, so a wave is read from a table. The build checks that the table
 // has no steep step, and the proofs go on from there.
 const wave_steps = 250
+const steepest_swing = 130
 
 type Swings = List<Share>
   where it.size == wave_steps + 1
     and it[0] == it[wave_steps]
-    and every step in 0..wave_steps { (it[step + 1] - it[step]).abs() <= 130 }
+    and every step in 0..wave_steps { (it[step + 1] - it[step]).abs() <= steepest_swing }
 
 const swings: Swings = List.filled_by(wave_steps + 1, step => {
   angle = 2.0 * pi * F64(step) / F64(wave_steps)
