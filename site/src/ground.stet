@@ -2,7 +2,9 @@
 // Lengths are in millimeters, and angles are in thousandths of a degree.
 import ./day { Tick, minute }
 import ./family { Family }
-import ./share { Share, ease_out, mix, progress, whole }
+import ./share { Share, ease_out, gap, mix, progress, whole }
+
+part proofs/ground
 
 pub const degree = 1_000
 pub const full_turn = 360 * degree
@@ -60,6 +62,12 @@ pub fn Spot.is_in_pen(self, pen: Pen) -> Bool {
 pub fn Spot.is_in_gateway(self, family: Family) -> Bool {
   (@radius - corral_radius).abs() <= gateway_depth
     and @angle_from_gate(family) <= gate_half_width - 2 * degree
+}
+
+// A step is at most 5 cm in or out, and an eighth of a degree around, which is 5 cm at the corral's
+// fence and 12 cm at the tip of a full pen.
+pub spec fn Spot.is_a_step_from(self, other: Spot) -> Bool {
+  gap(@radius, other.radius) <= 50 and gap(@bearing, other.bearing) <= 125
 }
 
 fn Spot.angle_from_gate(self, family: Family) -> Int {

@@ -3,11 +3,16 @@
 import ./day { Tick, dawn, dusk, minute }
 import ./family { Family }
 import ./ground { Spot, corral_radius, full_turn, gate_bearing, gate_half_width, pen_at }
-import ./share { Share, ease, ease_in, ease_out, mix, progress, wave, whole }
+import ./share { Share, ease, ease_in, ease_out, gap, mix, progress, wave, whole }
+
+part proofs/route
 
 // An animal first drifts to the edge of the whirl, and then turns out through the gate.
 pub const drift_time = 20 * minute
 const turn_time = 3 * minute
+
+// Once it's through, it takes this long to join the others in the pen.
+pub const entry_time = 11 * minute
 
 pub type Departure = Int where dawn < it <= dusk
 pub type LapTime = Int where 26 * minute <= it <= 44 * minute
@@ -79,7 +84,7 @@ fn Route.spot_in_pen(self, now: Tick) -> Spot {
   along = mix(5_200 - size, 5_200 + size, wave(phase, loop_time))
   across = mix(5_000 + size, 5_000 - size, ease(wave(phase + loop_time / 4, loop_time)))
 
-  entered = progress(now, @leaves, @leaves + 11 * minute)
+  entered = progress(now, @leaves, @leaves + entry_time)
   pen.spot(mix(0, along, ease_out(entered)), mix(@gate_side, across, ease(entered)))
 }
 
@@ -90,6 +95,19 @@ pub proof fn passes_only_through_its_gate(route: Route, now: Tick, next: Tick) {
   require route.spot_at(now).is_in_corral() != route.spot_at(next).is_in_corral()
   claim route.spot_at(now).is_in_gateway(route.family)
   claim route.spot_at(next).is_in_gateway(route.family)
+}
+
+pub proof fn never_jumps(route: Route, now: Tick, next: Tick) {
+  require next == now + 1
+  claim route.spot_at(now).is_a_step_from(route.spot_at(next))
+
+  if route.has_left(now) {
+    eddies_gently(route, now, next)
+  } else if route.has_left(next) {
+    steps_through_the_gate(route, now, next)
+  } else {
+    whirls_gently(route, now, next)
+  }
 }
 
 pub proof fn runs_a_turn_in_a_lap_time(route: Route, start: Tick, end: Tick) {

@@ -21,7 +21,7 @@ test "it reaches its gate on time, and goes on well into the pen" {
   expect runner.spot_at(each(215, 260, 360) * minute).radius > 26_000
 }
 
-// The proof about gates compares one tick with the next, and this checks what lies between them.
+// This asks for shorter steps than `never_jumps` does, and measures them in the picture.
 test "no animal ever jumps, or moves over 5 cm in a tick" (route: Route, sometime: Departure) {
   now = each(sometime, route.leaves, max(1, route.leaves - turn_time))
   expect Point.of(route.spot_at(now - 1)).distance_to(Point.of(route.spot_at(now))) < 0.5

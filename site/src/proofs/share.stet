@@ -85,3 +85,8 @@ proof fn swing_moves(from: Int, to: Int) {
     mix_slides(swings[next], swings[next + 1], 0, end, steepest_swing)
   }
 }
+
+pub proof fn progress_moves(value: Amount, from: Amount, to: Amount, stride: Share) {
+  require from < to and stride * (to - from) >= whole and value < 1_000_000_000
+  claim gap(progress(value, from, to), progress(value + 1, from, to)) <= stride
+}
