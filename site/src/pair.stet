@@ -2,7 +2,9 @@
 import ./day { Tick, dawn, dusk, minute }
 import ./ground { Spot, degree, full_turn, pen_at }
 import ./route { Route, drift_time }
-import ./share { Share, ease, ease_out, mix, progress, wave, whole }
+import ./share { Share, ease, ease_out, gap, mix, progress, wave, whole }
+
+part proofs/pair
 
 // How long a calf's color takes to soak in.
 const soak_time = 5 * minute
@@ -97,4 +99,22 @@ pub proof fn passes_only_through_its_mothers_gate(pair: Pair, now: Tick, next: T
   require pair.calf_spot_at(now).is_in_corral() != pair.calf_spot_at(next).is_in_corral()
   claim pair.calf_spot_at(now).is_in_gateway(pair.mother.family)
   claim pair.calf_spot_at(next).is_in_gateway(pair.mother.family)
+}
+
+// Nor does a calf jump, even as it finds its mother.
+pub proof fn never_jumps(pair: Pair, now: Tick, next: Tick) {
+  require next == now + 1
+  claim pair.calf_spot_at(now).is_a_step_from(pair.calf_spot_at(next))
+
+  if now >= pair.meets {
+    route.never_jumps(pair.flank_route(), now, next)
+  } else {
+    spec (flank, next_flank) = (pair.flank_route().spot_at(now), pair.flank_route().spot_at(next))
+    route.whirls_gently(pair.flank_route(), now, next)
+    strays_gently_around(pair, flank, pair.meets - now, next_flank, pair.meets - next)
+    strays_gently_across(pair, flank, pair.meets - now, next_flank, pair.meets - next)
+
+    // The search ends exactly at her flank.
+    prove pair.stray_from(next_flank, 0) == next_flank
+  }
 }
