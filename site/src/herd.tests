@@ -31,3 +31,17 @@ test "no calf ever jumps, or moves over 10 cm in a tick" (sometime: Departure) {
     }
   }
 }
+
+fn meters_apart(pair: Pair, now: Tick) -> F64 {
+  Point.of(pair.calf_spot_at(now)).distance_to(Point.of(pair.mother.spot_at(now))) / 10.0
+}
+
+// This is closer than `stays_by_its_mother` can promise in a pen.
+test "each calf starts well away from its mother, and stays near her from their meeting until dusk" {
+  for pair in pairs {
+    expect meters_apart(pair, dawn) > 5.0
+    for now in pair.meets..=dusk by 100 {
+      expect meters_apart(pair, now) < if pair.mother.has_left(now) { 2.0 } else { 1.2 }
+    }
+  }
+}

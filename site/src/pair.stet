@@ -86,6 +86,37 @@ pub proof fn takes_color_only_after_a_lap(pair: Pair, now: Tick, during: Tick) {
   }
 }
 
+// From their meeting until dusk they're never parted. A pen is wider than its gate, so there's more
+// leeway there, and most of all while they're coming in.
+pub proof fn stays_by_its_mother(pair: Pair, now: Tick) {
+  require now >= pair.meets
+
+  spec (calf, mother) = (pair.calf_spot_at(now), pair.mother.spot_at(now))
+  claim gap(calf.radius, mother.radius) <= 1_000 and gap(calf.bearing, mother.bearing) <= 8_500
+  claim if mother.is_in_corral() { are_side_by_side(pair, now) }
+  claim if now >= pair.mother.leaves + 11 * minute { gap(calf.bearing, mother.bearing) <= 4_000 }
+
+  if pair.mother.has_left(now) {
+    route.eddies_alongside(pair.mother, pair.flank_route(), now)
+  } else {
+    route.whirls_alongside(pair.mother, pair.flank_route(), now)
+  }
+}
+
+// No fence ever stands between the two, no calf goes home without its full color, and going
+// forward, none loses any color or comes back out of the pen.
+pub proof fn is_never_set_back(pair: Pair, now: Tick, later: Tick) {
+  require now <= later
+
+  spec is_out = not pair.calf_spot_at(now).is_in_corral()
+  claim is_out == not pair.mother.spot_at(now).is_in_corral()
+  claim if is_out { pair.paint_at(now) == whole }
+  claim pair.paint_at(now) <= pair.paint_at(later)
+  claim if is_out {
+    pair.calf_spot_at(later).is_in_pen(pen_at(pair.mother.family, later))
+  }
+}
+
 pub proof fn begins_unpainted_and_ends_with_its_mother(pair: Pair) {
   spec pen = pen_at(pair.mother.family, dusk)
   claim pair.paint_at(dawn) == 0 and pair.paint_at(dusk) == whole

@@ -12,7 +12,7 @@ pub const drift_time = 20 * minute
 const turn_time = 3 * minute
 
 // Once it's through, it takes this long to join the others in the pen.
-pub const entry_time = 11 * minute
+const entry_time = 11 * minute
 
 pub type Departure = Int where dawn < it <= dusk
 pub type LapTime = Int where 26 * minute <= it <= 44 * minute

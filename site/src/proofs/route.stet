@@ -193,3 +193,54 @@ proof fn eddies_gently(route: Route, now: Tick, next: Tick) {
     b.place(side),
   )
 }
+
+pub spec fn Route.flanks(self, leader: Route) -> Bool {
+  self == Route { ..leader, inset: @inset, gate_side: @gate_side }
+    and gap(@gate_side, leader.gate_side) <= 1_200
+}
+
+pub proof fn whirls_alongside(route: Route, other: Route, now: Tick) {
+  require other.flanks(route) and not route.has_left(now)
+  claim gap(route.spot_at(now).radius, other.spot_at(now).radius) <= 900
+  claim gap(route.spot_at(now).bearing, other.spot_at(now).bearing) <= 1_700
+
+  prove route.radius_in_whirl(now) == other.radius_in_whirl(now)
+
+  share.mix_shifts(
+    (route.radius_before_turn(now), corral_radius - 1),
+    (other.radius_before_turn(now), corral_radius - 1),
+    ease_in(route.turning(now)),
+  )
+}
+
+proof fn place_shifts(a: Eddy, side: GateSide, b: Eddy, other_side: GateSide) {
+  require b == Eddy { ..a, size: b.size } and gap(a.size, b.size) <= 300
+
+  spec (here, there) = (a.place(side), b.place(other_side))
+  claim gap(here.0, there.0) <= 300
+  claim gap(here.1, there.1) <= max(300, if a.entered == whole { 0 } else { gap(side, other_side) })
+
+  share.mix_shifts((5_200 - a.size, 5_200 + a.size), (5_200 - b.size, 5_200 + b.size), a.outward)
+  share.mix_shifts((0, a.along()), (0, b.along()), ease_out(a.entered))
+  share.mix_shifts(
+    (5_000 + a.size, 5_000 - a.size),
+    (5_000 + b.size, 5_000 - b.size),
+    ease(a.sideways),
+  )
+  share.mix_shifts((side, a.across()), (other_side, b.across()), ease(a.entered))
+}
+
+pub proof fn eddies_alongside(route: Route, other: Route, now: Tick) {
+  require other.flanks(route) and route.has_left(now)
+
+  spec (here, there) = (route.spot_at(now), other.spot_at(now))
+  claim gap(here.radius, there.radius) <= 1_000
+  claim gap(here.bearing, there.bearing)
+    <= if now < route.leaves + entry_time { 8_500 } else { 4_000 }
+
+  spec (a, b, pen) = (route.eddy_at(now), other.eddy_at(now), pen_at(route.family, now))
+  follows_its_eddy(route, now)
+  follows_its_eddy(other, now)
+  place_shifts(a, route.gate_side, b, other.gate_side)
+  ground.spot_moves(pen, a.place(route.gate_side), pen, b.place(other.gate_side))
+}
