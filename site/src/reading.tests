@@ -46,6 +46,24 @@ pub fn dabs(tab: BrowserTab) -> List<(Point, Text)> {
   found
 }
 
+// The calf that has this place in herd.pairs.
+pub fn calf_numbered(index: Int) -> Text { ".calves .calf:nth-child({index + 1})" }
+
+// How much of its color a calf is given, from 0 to 1.
+pub fn paint(tab: BrowserTab, calf: Str) -> F64 { numbers(attribute(tab, calf, "style"))[0] }
+
+// The corners of a grown animal's outline, which its path gives as steps from where it stands.
+pub fn corners(dab: Str) -> List<Point> {
+  steps = points(dab)
+  var found = List<Point>(), at = steps[0]
+  for step in steps[1..] {
+    at += step
+    found.push(at)
+  }
+
+  found
+}
+
 // The figures beside the corral, each pen, and the whole herd.
 pub fn counts_shown(tab: BrowserTab) -> List<Int> {
   tab.texts(css("dl dd")).filter_map(text => text.to_int())

@@ -1,4 +1,8 @@
-import ./reading { points }
+import test_tabs { open_tab }
+import ./day { minute }
+import ./reading {
+  attribute, calf_numbered, corners, dabs, is_inside, paint, points, position, set_minutes,
+}
 
 test "an animal's nose points the way that it's going, and its wash trails behind it" {
   now = each(0, 100_000, 350_000)
@@ -11,4 +15,84 @@ test "an animal's nose points the way that it's going, and its wash trails behin
     [start, _, end] = points(wash(route, now)) else panic("a wash is one curve")
     expect end.distance_to(here) < 0.1 and start != end
   }
+}
+
+test "an animal's outline surrounds the spot where it stands" {
+  now = each(0, 100_000, 350_000)
+  for route in herd.grown {
+    expect is_inside(Point.of(route.spot_at(now)), corners(dab(route, now)))
+  }
+}
+
+// This is what carries the proofs about routes and pairs over to the picture.
+test "every animal is drawn once, where the rules put it and in their colors" with test_tabs {
+  set_time_limit(120s)
+  tab = open_tab("/")
+  for minutes in 0..=360 by 30 {
+    set_minutes(tab, minutes)
+    now = minutes * minute
+
+    var unmatched = dabs(tab)
+    for route in herd.grown {
+      spot = Point.of(route.spot_at(now))
+      found = unmatched.find_where(
+        ((at, color)) => at.distance_to(spot) < 0.08 and color.contains(route.family.name)
+      )
+      unmatched.swap_remove(
+        found else panic("at minute {minutes}, one is missing from {spot.coordinates()}")
+      )
+    }
+
+    expect unmatched == []
+    for i, pair in herd.pairs {
+      calf = "{calf_numbered(i)}.{pair.mother.family.name}"
+      expect position(tab, calf).distance_to(Point.of(pair.calf_spot_at(now))) < 0.08
+      expect paint(tab, calf) == fraction(pair.paint_at(now))
+    }
+  }
+}
+
+test "every calf is drawn bare in the last minute of its lap, and tinted in the next"
+    with test_tabs {
+  set_time_limit(120s)
+  tab = open_tab("/")
+  set_minutes(tab, 0)
+  tab.click("Follow a calf")
+  for i, pair in herd.pairs {
+    // A calf that's followed is drawn a second time, over the veil.
+    copies = [calf_numbered(i), ".trails .calf"]
+    last_minute = (pair.meets + pair.mother.lap_time - 1) / minute
+    set_minutes(tab, last_minute)
+    for calf in copies { expect paint(tab, calf) == 0.0 }
+    set_minutes(tab, last_minute + 1)
+    for calf in copies { expect 0.0 < paint(tab, calf) <= 0.2 }
+    tab.click("Another calf")
+  }
+}
+
+// This judges by the picture alone, as a visitor would. It isn't told which animal is the mother.
+test "a calf is seen to go a full turn beside one animal before it takes her color" with test_tabs {
+  set_time_limit(120s)
+  family = each(Family.all)
+  index = herd.pairs.find_where(pair => pair.mother.family == family) else panic("no such calf")
+  calf = "{calf_numbered(index)}.{family.name}"
+  tab = open_tab("/")
+  set_minutes(tab, herd.pairs[index].meets / minute - 5)
+
+  // For each grown animal, this is how far around the calf has gone without leaving its side.
+  var degrees_beside = List.filled(390, 0.0), last = position(tab, calf)
+  while paint(tab, calf) == 0.0 {
+    tab.press("right")
+    here = position(tab, calf)
+    turned = here.degrees() - last.degrees()
+    for i, (at, color) in dabs(tab) {
+      is_beside = at.distance_to(here) < 12.0 and color.contains(family.name)
+      degrees_beside[i] += if turned < -180.0 { turned + 360.0 } else { turned }
+      if not is_beside { degrees_beside[i] = 0.0 }
+    }
+
+    last = here
+  }
+
+  expect degrees_beside.any(degrees => degrees >= 360.0)
 }
