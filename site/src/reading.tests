@@ -32,18 +32,23 @@ pub fn position_in_frame(tab: BrowserTab, selector: Str) -> Point {
   position(tab, selector) * numbers(attribute(tab, ".ground", "transform"))[0]
 }
 
-// Where each grown animal is drawn, and the classes that color it.
-pub fn dabs(tab: BrowserTab) -> List<(Point, Text)> {
-  var found = List<(Point, Text)>()
+// Each grown animal's own part of its coat's path, and the classes that color it.
+pub fn dab_paths(tab: BrowserTab) -> List<(Text, Text)> {
+  var found = List<(Text, Text)>()
   for number in 1..=tab.count(css(".dabs path")) {
     coat = ".dabs path:nth-child({number})"
     color = attribute(tab, coat, "class")
-    for outline in attribute(tab, coat, "d").split('M') {
-      if points(outline.cut('m').0).first() is some(point) { found.push((point, color)) }
+    for path in attribute(tab, coat, "d").split('M') {
+      if not path.is_empty() { found.push((path, color)) }
     }
   }
 
   found
+}
+
+// Where each grown animal is drawn, and the classes that color it.
+pub fn dabs(tab: BrowserTab) -> List<(Point, Text)> {
+  dab_paths(tab).map(((path, color)) => (points(path.cut('m').0)[0], color))
 }
 
 // The calf that has this place in herd.pairs.
