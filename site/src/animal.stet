@@ -40,7 +40,7 @@ pub fn Tally.total(self) -> Int {
 }
 
 // Each figure is the number of animals that stand inside that fence.
-spec fn is_true_count(tally: Tally, animals: [Animal], now: Tick) -> Bool {
+pub spec fn is_true_count(tally: Tally, animals: [Animal], now: Tick) -> Bool {
   tally.in_corral == animals.count(animal => animal.spot_at(now).is_in_corral())
     and every family: Family {
       tally.in_pen(family)

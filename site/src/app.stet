@@ -8,6 +8,12 @@ import ./picture { Picture }
 import ./tally_panel { TallyPanel }
 import ./winding
 
+// Nothing on the page goes by the real time or by chance, and only the reel counts frames.
+claim never uses Clock
+claim never uses Timer
+claim never uses Random
+claim never uses Window.next_frame except [winding.keep_moving]
+
 type Shortcut = earlier | later | to_dawn | to_dusk | let_go
 
 const commands: List<Command<Shortcut>> = [

@@ -25,16 +25,24 @@ pub fn Reel.turn(edit self, ticks: Int) {
 }
 
 pub fn Reel.spin(edit self, speed: F64) {
+  claim @now == old @now
+
   has_room = if speed > 0.0 { @now < dusk } else { @now > dawn }
   is_lively = speed.abs() >= least_spin
   @drive = if has_room and is_lively { :spinning(speed.clamp(-top_spin, top_spin)) } else { :still }
 }
 
 pub fn Reel.run(edit self, to: Tick, speed: F64) {
+  claim @now == old @now
+
   @drive = if to == @now { :still } else { :running(to, speed) }
 }
 
 pub fn Reel.advance(edit self, milliseconds: F64) {
+  // A reel at rest stays there, and a run never backs up or overshoots.
+  claim if old @drive is :still { identical(self, old self) }
+  claim if old @drive is :running(to, _) { min(old @now, to) <= @now <= max(old @now, to) }
+
   match @drive {
     :still => return
     :spinning(speed) => {

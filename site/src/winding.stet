@@ -1,9 +1,7 @@
 // The moment that the page shows, and all that moves it.
-import ./animal { Tally }
 import ./day { Tick, dusk }
-import ./herd
 import ./reel { Reel }
-import ./sun { Sun }
+import ./scene { Scene }
 
 // Speeds are in ticks a millisecond. Playing the whole day takes a minute and a half.
 const play_speed = 4.0
@@ -12,9 +10,12 @@ const opening_speed = 8.0
 
 var day_reel = Reel {}
 
-pub live now: Tick = @day_reel.now
-pub live tally = Tally.of(herd.animals, @now)
-pub live sun_now = Sun.at(@now)
+// Views learn of the day through the scene, which is proved not to depend on how the reel moves.
+live shown = Scene.on(@day_reel)
+pub live now: Tick = @shown.now
+pub live tally = @shown.tally
+pub live sun_now = @shown.sun
+
 pub live is_playing = @day_reel.drive == :running(dusk, play_speed)
 live is_moving = @day_reel.drive is not :still
 
