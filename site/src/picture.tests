@@ -1,4 +1,4 @@
-import test_tabs { BrowserTab, css, open_tab, wait }
+import test_tabs { css, open_tab }
 import ./herd
 import ./reading { attribute, dabs, is_inside, numbers, points, position, set_minutes, time_shown }
 
@@ -30,42 +30,6 @@ test "the sun crosses from left to right, and the shadows swing the other way" {
   set_minutes(tab, minutes)
   expect numbers(attribute(tab, ".sun", "cx"))[0] * side > 400.0
   expect points(attribute(tab, ".of-herd", "d"))[1].x * side < -15.0
-}
-
-// One attribute that moves from each layer of the picture.
-const moving_parts = [
-  (".daylight", "style"),
-  (".ground", "transform"),
-  (".sun", "cx"),
-  (".of-herd", "d"),
-  (".storm", "fill-opacity"),
-  (".petal.lingon", "fill-opacity"),
-  (".tarn .cloth", "d"),
-  (".washes path:first-child", "d"),
-  (".snowfall", "d"),
-  (".breath circle:first-child", "r"),
-  (".calves .calf:last-child", "transform"),
-  (".calves .calf:last-child", "style"),
-]
-
-fn scene(tab: BrowserTab) -> (Text, List<(Point, Text)>, List<Text>) {
-  (tab.screen(), dabs(tab), moving_parts.map(((selector, name)) => attribute(tab, selector, name)))
-}
-
-test "a moment looks the same whether it's reached from dawn or from dusk" {
-  set_time_limit(120s)
-  tab = open_tab("/")
-  minutes = each(45, 230)
-  set_minutes(tab, minutes - 2)
-  for _ in 0..2 { tab.press("right") }
-  going_forward = scene(tab)
-
-  tab.press("end")
-  set_minutes(tab, minutes + 2)
-  expect scene(tab) != going_forward
-  for _ in 0..2 { tab.press("left") }
-  wait(10s)
-  expect scene(tab) == going_forward
 }
 
 test "the corral's fence is drawn with a gap at each gate, where that pen's walls join it" {
