@@ -96,3 +96,13 @@ test "a calf is seen to go a full turn beside one animal before it takes her col
 
   expect degrees_beside.any(degrees => degrees >= 360.0)
 }
+
+const style_sheet: Str = embed "reindeer.css"
+
+// This is an early warning. What the styles really do to a calf is seen by test/colors.py.
+test "the style sheet gives a calf its pigment only in proportion to its paint" {
+  rule = style_sheet.cut_text(`.calf {`).1 else panic("there's no rule for a calf")
+  colored = rule.cut('}').0.split(';').list().filter(line => line.contains("--pigment"))
+  expect colored.any(line => line.trim().starts_with("fill:"))
+  expect colored.filter(line => not line.contains("var(--pigment) calc(var(--paint) * ")) == []
+}
