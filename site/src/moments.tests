@@ -155,3 +155,16 @@ test "a moment looks the same in the midst of a stir, a flick, Play or Wind back
 
   expect looks[0] == looks[1]
 }
+
+// A page test can't see pixels, so this takes both pictures for test/either_way.py to compare. A
+// calf is followed, so that every layer is drawn. It returns the left and right edges of the frame.
+fn Way.photograph(self) -> Text {
+  var edges = ""
+  @compare(true, (tab, state) => {
+    tab.screenshot("{@name}-{state}")
+    frame = tab.bounding_box(picture)
+    edges = "{frame.x} {frame.x + frame.width}"
+  })
+
+  edges
+}
