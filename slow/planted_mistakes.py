@@ -1,0 +1,129 @@
+#!/usr/bin/env python3
+"""Plants mistakes in a copy of the project, one at a time, and sees that a check catches each.
+
+Run it from the project's top. Given a word, it plants only the mistakes that have it in their titles.
+"""
+import shlex
+import shutil
+import subprocess
+import sys
+import tempfile
+from pathlib import Path
+
+# Each has a title, the check that should fail, and edits: a file, a text in it, and its replacement.
+MISTAKES = [
+    ("calves are painted from dawn, in the styles",
+     "stet test site/src/reindeer.tests --only sheet",
+     ("reindeer.css", "color-mix(in srgb, var(--pigment) calc(var(--paint) * 100%), white)",
+      "var(--pigment)")),
+    ("calves are painted from dawn, on the screen",
+     "test/colors.py",
+     ("reindeer.css", "color-mix(in srgb, var(--pigment) calc(var(--paint) * 100%), white)",
+      "var(--pigment)")),
+    ("a style turns the herd away from its calves",
+     "test/colors.py",
+     ("reindeer.css", ".dabs path {", ".dabs path { rotate: 5deg;")),
+    ("a calf's paint comes four minutes early, by the rules",
+     "stet test site/src/reindeer.tests --only bare",
+     ("reindeer.stet", "paint_at(now)", "paint_at(min(now + 4_000, dusk))")),
+    ("a calf's paint comes four minutes early, by the picture",
+     "stet test site/src/reindeer.tests --only seen",
+     ("reindeer.stet", "paint_at(now)", "paint_at(min(now + 4_000, dusk))")),
+    ("the herd's lanes are mirrored, by the rules",
+     "stet test site/src/reindeer.tests --only once",
+     ("reindeer.stet", "(members[i])", "(Route { ..members[i], lane: 10_000 - members[i].lane })")),
+    ("the herd's lanes are mirrored, by the picture",
+     "stet test site/src/reindeer.tests --only seen",
+     ("reindeer.stet", "(members[i])", "(Route { ..members[i], lane: 10_000 - members[i].lane })")),
+    ("a followed calf's mother is left where she was at dawn",
+     "stet test site/src/calf_panel.tests",
+     ("trails.stet", "dab(pair.mother, now)", "dab(pair.mother, 0)")),
+    ("a followed calf is painted early",
+     "stet test site/src/calf_panel.tests",
+     ("trails.stet", "<Calf pair={pair}", "<Calf pair={Pair { ..pair, meets: 1 }}")),
+    ("a family's name stays where its pen's tip was at dawn",
+     "stet test site/src/picture.tests",
+     ("picture.stet", "pen_at(family, now)", "pen_at(family, 0)")),
+    ("a family's swatch is filled by its share of the whole herd",
+     "stet test site/src/tally_panel.tests",
+     ("tally_panel.stet", "most={family.head_count()}", "most={tally.total()}")),
+    ("the pens' walls are drawn late",
+     "stet test site/src/fences.tests --only small",
+     ("fences.stet", "pen_at(family, now)", "pen_at(family, max(now - 15_000, 0))")),
+    ("animals loop too widely in a small pen",
+     "stet test site/src/fences.tests --only small",
+     ("route.stet", "mix(2_200, 4_200, pen.spread)", "4_300")),
+    ("grown animals are drawn to one side of their gates",
+     "stet test site/src/fences.tests --only grown",
+     ("reindeer.stet", "reindeer(Point.of(route.spot_at(now))",
+      "reindeer(Point.of(Spot { ..route.spot_at(now), bearing: route.spot_at(now).bearing + 4_000 })")),
+    ("calves are drawn to one side of their gates",
+     "stet test site/src/fences.tests --only calf",
+     ("reindeer.stet", "Point.of(pair.calf_spot_at(now))",
+      "Point.of(pair.calf_spot_at(now)) + Point { x: 20.0 }")),
+    ("the sun is lower while the day runs back",
+     "stet prove site/src/scene.stet",
+     ("scene.stet", "Sun.at(reel.now)",
+      "Sun.at(if reel.drive is :running(0, _) { 0 } else { reel.now })")),
+    ("the snow stops while the herd is held",
+     "stet test site/src/moments.tests --only midst",
+     ("picture.stet", "<Weather now={now}", "<Weather now={if hand.is_holding { 0 } else { now }}")),
+    ("the mist closes in during Play",
+     "test/either_way.py",
+     ("picture.stet", "{1.2 * reach", "{(if winding.is_playing { 1.0 } else { 1.2 }) * reach")),
+    ("the snow falls by the frame",
+     "stet prove",
+     ("weather.stet", "d={snowfall(now)}", "d={snowfall(max(now - @frames, 0))}"),
+     ("weather.stet", "pub view Weather",
+      "var frames = 0\ntask fall {\n  loop {\n    _ = await Window.next_frame()\n"
+      "    @frames += 1\n  }\n}\n\npub view Weather")),
+    ("a mother in the herd isn't quite her calf's",
+     "stet prove site/src/herd.stet",
+     ("herd.stet", "(pair => pair.mother)", "(pair => Route { ..pair.mother, sway: 0 })")),
+    ("animals jump in their pens at one tick",
+     "stet prove site/src/route.stet",
+     ("route.stet", "loop_time / 6", "loop_time / (if now < 333_333 { 6 } else { 5 })")),
+    ("a calf loops opposite its mother in the pen",
+     "stet test site/src/herd.tests",
+     ("route.stet", "loop_time / 6", "loop_time / 6 + @inset * 30")),
+    ("a drag that jumps over the eye lurches",
+     "stet test site/src/reel.tests",
+     ("reel.stet", "if to_rim <= length {", "if to.length() <= eye_radius {")),
+]
+
+
+def passes(command, project):
+    return subprocess.run(shlex.split(command), cwd=project, capture_output=True).returncode == 0
+
+
+def try_mistake(project, check, edits):
+    sources = project / "site/src"
+    shutil.copytree("site/src", sources, dirs_exist_ok=True, copy_function=shutil.copy)
+    if not passes(check, project):
+        return "FAILS ANYWAY"
+
+    for name, text, replacement in edits:
+        source = (sources / name).read_text()
+        if source.count(text) != 1:
+            return "OUT OF DATE"
+        (sources / name).write_text(source.replace(text, replacement))
+
+    # The compiler itself checks some claims, but any other error means that the edit is at fault.
+    compiled = subprocess.run(["stet", "check"], cwd=project, capture_output=True, text=True)
+    if compiled.returncode != 0 and "never uses" not in compiled.stdout + compiled.stderr:
+        return "DOESN'T COMPILE"
+    return "MISSED" if passes(check, project) else "caught"
+
+
+word = " ".join(sys.argv[1:])
+outcomes = set()
+with tempfile.TemporaryDirectory() as folder:
+    project = Path(folder) / "project"
+    shutil.copytree(".", project, ignore=shutil.ignore_patterns(".git", "tmp"))
+    for title, check, *edits in MISTAKES:
+        if word in title:
+            outcome = try_mistake(project, check, edits)
+            print(f"{outcome}: {title}", flush=True)
+            outcomes.add(outcome)
+
+sys.exit(0 if outcomes == {"caught"} else 1)
