@@ -5,6 +5,7 @@ reindeer circle as one gray whirl. By three they've parted into five families' p
 of a flower. The families are invented, and their colors stand in for earmarks.
 
 - **Drag around the corral** to stir the herd. Clockwise winds the day forward, and a flick spins it.
+  The part of a drag that crosses the very middle counts for nothing.
 - **Touch a calf** to see its path and its mother's. Touch bare snow, or press Escape, to let go.
 - The slider, the buttons and the keys ←, →, Home and End also move through the day.
 
@@ -12,7 +13,7 @@ It's HTML and SVG, written in Stet. Stet's pages are experimental, and this one 
 in Chromium.
 
     stet run --watch    # serves the page, with Node 22.15 or later
-    stet test
+    stet test --scripts # the scripts in test/ need Python 3
     stet prove
 
 ## The rules that it keeps
@@ -21,28 +22,61 @@ Nothing is simulated. An animal's place is a formula of the time, and the day ha
 proofs cover every tick, and any route or pair that the types allow. They treat an animal as a
 point, so its dab or its wash may overlap a fence or another animal.
 
-**Any moment looks the same from either direction.** The herd, the light and the weather are all
-drawn from the time alone. That's how the code is built, and no claim states it. A test reaches the
-same moment from both sides and compares what's drawn. The opening hint and the marks on a calf that
-you point at or follow depend on you as well.
+**Every proof stops short of the drawing,** since no claim can say what a view shows. A test bridges
+that gap: at each half hour, it finds all 450 animals drawn where the formulas put them, with the
+right family and amount of paint. The words and the gestures are only tested too, though it's proved
+that a stroke counts for just as much when it's retraced, and that Play and Wind back never
+overshoot. It isn't proved that the page never panics: some indexes and ranges are checked at run time.
 
-**The corral and the pens add up to the whole herd.** It's proved that the six counts add up to the
-number of animals, that each is the number standing inside that fence, and that no two enclosures
-overlap.
+### Any moment looks the same from either direction
 
-**Animals pass only through gates.** It's proved that an animal is always in the corral or in its own
-family's pen, and that when it changes between them from one tick to the next, it's in that family's
-gateway at both. That it never jumps within an enclosure is only tested.
+- **Proved:** the time, the count and the sun that the views are given follow from the tick alone,
+  however the day is moving. The compiler also checks that the page uses no clock, timer or unseeded
+  chance, and that only the winding waits for frames.
+- **Only tested:** that the views and styles add no memory of their own. A moment is reached from both
+  sides by the keys. Others are caught in the midst of a stir and a flick each way, Play and Wind back,
+  with a calf followed and without, and compared with a new page at rest. With a calf followed, the
+  whole picture is also compared by its pixels.
+- The opening hint, the buttons, and the marks on a calf that you point at or follow depend on you as
+  well.
 
-**Every calf ends in its mother's pen.** It's proved that both are in the corral at dawn, and in her
-family's pen at dusk. That each calf's mother is in the page's herd is only tested.
+### The corral and the pens add up to the whole herd
 
-**A calf takes on color only after a lap beside its mother.** It's proved that a calf with any color
-has already gone a full turn, within a meter across and 2.5 degrees along of its mother at every
-tick. It's also proved to be unpainted at dawn and fully painted at dusk.
+- **Proved:** the six counts add up to 450, each is the number standing inside that fence, and no two
+  enclosures overlap.
+- **Only tested:** that the figures on the page match the animals drawn inside each drawn fence.
 
-The drawing, the words and the gestures are only tested. Page tests read the picture back: they count
-the dabs inside each drawn fence, for example, and compare that with the figures on the page.
+### Animals pass only through gates
+
+- **Proved:** an animal is always in the corral or in its own family's pen. When it changes between
+  them from one tick to the next, it's in that family's gateway at both. It never jumps: in a tick it
+  moves at most 5 cm in or out, and an eighth of a degree around.
+- **Only tested:** that the fences in those proofs are the ones that are drawn. At every minute, each
+  grown animal is seen within the drawn fences, and it crosses once, between its own gateposts. Each
+  calf is watched for the four minutes around its crossing. Until 11:30, while the pens are small, the
+  whole outline of a grown animal that has come in stays within the walls.
+
+### Every calf ends in its mother's pen
+
+- **Proved:** both are in the corral at dawn and in her family's pen at dusk, and they leave on the
+  same tick. Each calf has a mother of its own in the page's herd, which the build works out by going
+  through all of it.
+- **Proved:** from their meeting until dusk, the two are within a meter in or out. Around, they're
+  within 2.5 degrees in the corral, 8.5 for their first 11 minutes in the pen, and 4 after that.
+- **Only tested:** that the page's 60 pairs stay within two meters in their pens, where those angles
+  would allow several.
+
+### A calf takes on color only after a lap beside its mother
+
+- **Proved:** a calf with any color has already gone a full turn, within a meter across and 2.5 degrees
+  along of its mother at every tick. It's unpainted at dawn, never loses color as the day goes on, and
+  is fully painted before it leaves the corral.
+- **Only tested:** that it looks so. Each calf is drawn bare in the last minute of its lap, and tinted
+  in the next. One from each family is watched all the way around, beside one drawn animal. The
+  calves' colors are read from screenshots at four times of day, and their mothers' at dusk.
+
+To see that the checks still bite, run slow/planted_mistakes.py. It plants mistakes in a copy of the
+project, one at a time, and fails if any goes uncaught.
 
 ## Choices that the brief left open
 
@@ -55,11 +89,12 @@ the dabs inside each drawn fence, for example, and compare that with the figures
 
 ## The code
 
-It's all in site/src.
+It's in site/src, with the longer proofs in site/src/proofs. The scripts in test/ look at screenshots,
+since a page test can't see pixels.
 
 | Part | Files |
 |-|-|
-| The rules, with their claims | share, ground, route, pair, animal, reel |
+| The rules, with their claims | share, ground, route, pair, animal, reel, scene |
 | The day and its cast | day, family, herd, sun, story |
 | The state | winding, hand, following |
 | The picture | picture, camera, point, shapes, reindeer, fences, stains, trails, light, woods, weather, invitation |
