@@ -79,8 +79,10 @@ pub proof fn takes_color_only_after_a_lap(pair: Pair, now: Tick, during: Tick) {
   claim pair.calf_spot_at(end).bearing - pair.calf_spot_at(start).bearing >= full_turn
   claim if start <= during <= end { are_side_by_side(pair, during) }
 
-  // Once they've met, the calf is on the flank route, which laps with its mother and stays by her.
+  // Once they've met, the calf is on the flank route, which laps with its mother.
   route.runs_a_turn_in_a_lap_time(pair.flank_route(), start, end)
+
+  // That route stays by her all the way around.
   if during <= end {
     route.keeps_alongside(pair.mother, pair.flank_route(), during)
   }
@@ -96,6 +98,7 @@ pub proof fn stays_by_its_mother(pair: Pair, now: Tick) {
   claim if mother.is_in_corral() { are_side_by_side(pair, now) }
   claim if now >= pair.mother.leaves + 11 * minute { gap(calf.bearing, mother.bearing) <= 4_000 }
 
+  // The pen and the corral have their own formulas, and so their own lemmas.
   if pair.mother.has_left(now) {
     route.eddies_alongside(pair.mother, pair.flank_route(), now)
   } else {

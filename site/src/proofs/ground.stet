@@ -7,7 +7,6 @@ pub proof fn pen_spreads_gently(family: Family, now: Tick, next: Tick) {
 
   spec (start, end) = ((family.opens - 8) * minute, family.closes * minute)
   share.progress_moves(now, start, end, 1)
-  share.ease_moves(progress(now, start, end), progress(next, start, end))
 }
 
 // Each place is a share along its pen, and a share across.
@@ -18,7 +17,6 @@ pub proof fn spot_moves(pen: Pen, a: (Share, Share), other: Pen, b: (Share, Shar
   claim gap(here.radius, there.radius) <= 16 * gap(a.0, b.0) / 5 + 7
   claim gap(here.bearing, there.bearing) <= 8 * gap(a.0, b.0) + 5 * gap(a.1, b.1) + 21
 
-  share.mix_slides(5_500, 32_000, pen.spread, other.spread, 26_500)
   share.mix_moves((corral_radius, pen.tip(), a.0), (corral_radius, other.tip(), b.0), 32_000)
 
   reads_back_along(pen.tip(), a.0)

@@ -12,7 +12,6 @@ proof fn is_found_gently(left: Tick, less: Tick) {
   require left == less + 1
   claim gap(lostness(left), lostness(less)) <= 3
 
-  share.progress_moves(less, 0, 14 * minute, 1)
   share.ease_moves(progress(left, 0, 14 * minute), progress(less, 0, 14 * minute))
 }
 
@@ -72,5 +71,4 @@ proof fn searches_gently(phase: Int, next: Int) {
   share.wave_moves(phase, next, 5 * period, 30)
   share.mix_slides(4_000, 13_000, wave(phase, 5 * period), wave(next, 5 * period), 9_000)
   share.wave_moves(phase + quarter, next + quarter, period, 148)
-  share.mix_slides(0, 6_500, wave(phase + quarter, period), wave(next + quarter, period), 6_500)
 }

@@ -15,9 +15,6 @@ spec fn Route.radius_before_turn(self, now: Tick) -> Int {
 proof fn circles_gently(route: Route, now: Tick, next: Tick) {
   require next == now + 1 and next <= route.leaves
   claim 0 <= route.angle_left(now) - route.angle_left(next) <= 14
-
-  spec time = time_at_full_speed(route.leaves - next)
-  prove 0 <= time <= time_at_full_speed(route.leaves - now) <= time + 1
 }
 
 proof fn weaves_gently(route: Route, now: Tick, next: Tick) {
@@ -26,11 +23,6 @@ proof fn weaves_gently(route: Route, now: Tick, next: Tick) {
 
   spec (weave, next_weave) = (now + route.sway, next + route.sway)
   share.wave_moves(weave, next_weave, 23 * minute, 109)
-  share.mix_shifts(
-    (route.lane, wave(weave, 23 * minute)),
-    (route.lane, wave(next_weave, 23 * minute)),
-    900,
-  )
   spec weaving = mix(route.lane, wave(weave, 23 * minute), 900)
   spec next_weaving = mix(route.lane, wave(next_weave, 23 * minute), 900)
 
@@ -91,7 +83,6 @@ proof fn steps_through_the_gate(route: Route, now: Tick, next: Tick) {
   claim route.spot_at(now).is_a_step_from(route.spot_at(next))
 
   circles_gently(route, now, next)
-  drifts_gently(route, now, next)
   prove route.radius_in_corral(next) == corral_radius - 1
   prove route.spot_at(next)
     == Spot { bearing: route.bearing_in_corral(next), radius: corral_radius }
@@ -138,7 +129,6 @@ proof fn eddy_turns_gently(route: Route, now: Tick, next: Tick) {
 
   spec (spread, next_spread) = (pen_at(route.family, now).spread, pen_at(route.family, next).spread)
   ground.pen_spreads_gently(route.family, now, next)
-  share.mix_slides(2_200, 4_200, spread, next_spread, 2_000)
   share.mix_shifts(
     (700, mix(2_200, 4_200, spread)),
     (700, mix(2_200, 4_200, next_spread)),
@@ -148,7 +138,6 @@ proof fn eddy_turns_gently(route: Route, now: Tick, next: Tick) {
   spec (phase, period) = (route.phase(now), 2 * route.lap_time)
   share.wave_moves(phase, phase + 1, period, 49)
   share.wave_moves(phase + period / 4, phase + 1 + period / 4, period, 49)
-  share.progress_moves(now, route.leaves, route.leaves + entry_time, 1)
 }
 
 proof fn place_moves(a: Eddy, b: Eddy, gate_side: GateSide) {

@@ -6,8 +6,8 @@ pub proof fn mix_moves(a: (Amount, Amount, Share), b: (Amount, Amount, Share), w
   claim gap(mix(a.0, a.1, a.2), mix(b.0, b.1, b.2))
     <= max(gap(a.0, b.0), gap(a.1, b.1)) + (widest * gap(a.2, b.2)).ceil_div(whole)
 
-  mix_slides(a.0, a.1, a.2, b.2, widest)
-  mix_shifts((a.0, a.1), (b.0, b.1), b.2)
+  mix_slides(a.0, a.1, a.2, b.2, widest)   // First the share changes,
+  mix_shifts((a.0, a.1), (b.0, b.1), b.2)  // and then the ends.
 }
 
 // If only the ends move, the result moves no further than they do.
@@ -21,7 +21,6 @@ pub proof fn mix_slides(from: Amount, to: Amount, a: Share, b: Share, widest: In
   claim gap(mix(from, to, a), mix(from, to, b)) <= (widest * gap(a, b)).ceil_div(whole)
 
   mul_monotonic(gap(from, to), widest, gap(a, b))
-  prove gap((to - from) * a, (to - from) * b) == gap(from, to) * gap(a, b)
 }
 
 pub proof fn ease_moves(a: Share, b: Share) {
@@ -29,16 +28,11 @@ pub proof fn ease_moves(a: Share, b: Share) {
   claim gap(ease_out(a), ease_out(b)) <= 2 * gap(a, b)
   claim gap(ease(a), ease(b)) <= 3 * gap(a, b)
 
-  ease_in_moves(a, b)
   ease_in_moves(whole - a, whole - b)
   mix_moves((ease_in(a), ease_out(a), a), (ease_in(b), ease_out(b), b), whole)
 }
 
-proof fn ease_in_moves(a: Share, b: Share) {
-  claim gap(ease_in(a), ease_in(b)) <= 2 * gap(a, b)
-
-  mul_monotonic(a + b, 2 * whole, gap(a, b))
-}
+proof fn ease_in_moves(a: Share, b: Share) { claim gap(ease_in(a), ease_in(b)) <= 2 * gap(a, b) }
 
 // `stride` is how far the change goes through the table, as a share of one of its steps.
 pub proof fn wave_moves(a: Int, b: Int, period: Period, stride: Share) {
@@ -47,7 +41,7 @@ pub proof fn wave_moves(a: Int, b: Int, period: Period, stride: Share) {
 
   spec (from, to) = (place_in_table(a, period), place_in_table(b, period))
   wave_wraps(a, period)
-  wave_wraps(b, period)
+  wave_wraps(b, period)  // So it doesn't matter if a period ends between the two.
   prove gap(from, to) <= stride
   swing_moves(min(from, to), max(from, to))
 }
@@ -66,7 +60,6 @@ proof fn wave_wraps(value: Int, period: Period) {
   claim wave(value, period) == swing_at(place_in_table(value, period))
 
   spec place = value.floor_mod(period) * wave_steps * whole / period
-  prove 0 <= place < wave_steps * whole
   prove place_in_table(value, period) == place + value.floor_div(period) * wave_steps * whole
 }
 
@@ -80,7 +73,6 @@ proof fn swing_moves(from: Int, to: Int) {
   if from.floor_div(whole) == to.floor_div(whole) {
     mix_slides(swings[step], swings[step + 1], start, end, steepest_swing)
   } else {
-    prove swings[step + 1] == swings[next]
     mix_slides(swings[step], swings[step + 1], start, whole, steepest_swing)
     mix_slides(swings[next], swings[next + 1], 0, end, steepest_swing)
   }
