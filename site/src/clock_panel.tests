@@ -50,3 +50,17 @@ test "each key takes one step, whether or not the slider has the focus" {
   tab.press_in("Time of day", "right")
   expect time_shown(tab) == "9:01"
 }
+
+test "a second click where Play was pauses the day" {
+  tab = open_tab("/")
+  tab.set_frame_rate(5)
+  set_minutes(tab, 180)
+  tab.point_at("Play", 40.0, 16.0)
+  for _ in 0..2 {
+    tab.pointer_down()
+    tab.pointer_up()
+    wait(1s)
+  }
+
+  expect "12:02" <= time_shown(tab) <= "12:04" and tab.is_visible("Play")
+}
