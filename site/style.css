@@ -36,3 +36,7 @@ button {
 }
 
 button:enabled:hover { background: white; }
+
+/* A button's place doesn't depend on its label, so it stays under the pointer when that changes. */
+.row { display: grid; }
+.row button { padding-inline: 0; }

@@ -6,7 +6,7 @@ main {
     "title picture tally" auto
     "clock picture calf" 1fr
     / minmax(14.5rem, 1fr) minmax(0, 100dvh) minmax(14.5rem, 1fr);
-  min-height: 100dvh;
+  min-height: max(100dvh, 33rem); /* That leaves room for a calf's story under the count. */
   padding: 0 2rem;
   overflow: clip;
   background: var(--snow);

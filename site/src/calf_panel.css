@@ -48,6 +48,11 @@ h2 { margin: 0; font-size: 2rem; font-weight: 400; font-style: italic; line-heig
 
 time { margin-left: auto; }
 
+.row { grid-template-columns: 8rem 5rem; }
+
 @media (width < 1000px) {
-  section { place-self: start; width: 100%; padding: 1.5rem 0 0; }
+  section { place-self: start; width: 100%; padding: 1.5rem 0 0; reading-flow: grid-order; }
+
+  /* Here the panel grows downward, so the buttons go above the words that change. */
+  .row { order: -1; }
 }

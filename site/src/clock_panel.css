@@ -13,6 +13,8 @@ section {
 
 input { width: 100%; }
 
+.row { grid-template-columns: 6rem 8rem; }
+
 @media (width < 1000px) {
   section { max-width: none; padding-bottom: 0; }
 }

@@ -25,6 +25,7 @@ test "in any window, the picture and the controls stay put as the page is used" 
     for button in ["Play", "Follow a calf", "Let go"] {
       tab.click(button)
       expect places(tab) == at_first
+      expect not tab.overflows_horizontally(css("section, button"))
     }
   }
 }
