@@ -80,6 +80,26 @@ test "a drag across the middle winds as little in a few long strokes as in many 
   expect time_shown(tab) == "10:38"
 }
 
+// Drags in a straight line, at so many units a millisecond, and lets go without slowing down.
+fn flick_to(tab: BrowserTab, end: Point, velocity: Point) {
+  for moves_left in reverse 0..=4 {
+    at = end - velocity * F64(20 * moves_left)
+    wait(20ms)
+    tab.point_at(picture, at.x, at.y)
+    if moves_left == 4 { tab.pointer_down() }
+  }
+
+  tab.pointer_up()
+}
+
+test "a quick drag that's let go just past the middle doesn't lurch" {
+  tab = open_at_noon()
+  flick_to(tab, Point { x: 35.0, y: 10.0 }, Point { x: 2.0 })
+  expect time_shown(tab) == "11:58"
+  wait(6s)
+  expect time_shown(tab) == "11:58"
+}
+
 test "a second finger is ignored, and an interrupted stir stays where it was" {
   tab = open_at_noon()
   tab.finger_down(picture, 0.0, -300.0)
