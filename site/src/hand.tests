@@ -100,6 +100,25 @@ test "a quick drag that's let go just past the middle doesn't lurch" {
   expect time_shown(tab) == "11:58"
 }
 
+test "any flick spins the herd the way that it passes the middle, unless it's aimed through it" {
+  set_time_limit(120s)
+  tab = open_at_noon()
+  degrees = each(0.0, 110.0, 235.0)
+  (forward, left) = (Point.toward(degrees), Point.toward(degrees - 90.0))
+  for aside in [-250, -35, -25, -4, 0, 10, 25, 35, 250] {
+    for past in [-100.0, -35.0, 0.0, 35.0, 150.0] {
+      set_minutes(tab, 180)
+      flick_to(tab, left * F64(aside) + forward * past, forward * 2.0)
+      let_go_at = time_shown(tab)
+      wait(600ms)
+
+      // To pass on the left of the middle is to go clockwise.
+      expect (time_shown(tab) > let_go_at) == (aside > 30)
+      expect (time_shown(tab) < let_go_at) == (aside < -30)
+    }
+  }
+}
+
 test "a second finger is ignored, and an interrupted stir stays where it was" {
   tab = open_at_noon()
   tab.finger_down(picture, 0.0, -300.0)
