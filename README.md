@@ -5,7 +5,8 @@ reindeer circle as one gray whirl. By three they've parted into five families' p
 of a flower. The families are invented, and their colors stand in for earmarks.
 
 - **Drag around the corral** to stir the herd. Clockwise winds the day forward, and a flick spins it.
-  The part of a drag that crosses the very middle counts for nothing.
+  The part of a drag that crosses the very middle counts for nothing, and a flick that's aimed through
+  it doesn't spin.
 - **Touch a calf** to see its path and its mother's. Touch bare snow, or press Escape, to let go.
 - The slider, the buttons and the keys ←, →, Home and End also move through the day.
 

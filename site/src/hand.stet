@@ -5,7 +5,7 @@ import ./day { Tick }
 import ./following
 import ./herd
 import ./point { Point }
-import ./reel { ticks_stirred }
+import ./reel { speed_flicked, ticks_stirred }
 import ./winding
 
 // A calf is a speck, so a touch within this many pixels of one counts.
@@ -56,7 +56,7 @@ pub fn lift(event: PointerEvent) {
   if @pointers.lift(event) {
     following.follow(Fingertip.of(event).calf_under(winding.now))
   } else if @flick.speed(event.time_stamp) is some((x, y)) {
-    winding.spin(F64(ticks_in_stroke(event, Point { x, y })))
+    winding.spin(speed_flicked(in_frame(event), Point { x, y } * pixel_size(event)))
   }
 }
 

@@ -24,6 +24,9 @@ pub fn Point.degrees(self) -> F64 { @x.atan2(-@y).to_degrees() }
 pub fn Point.length(self) -> F64 { (@x * @x + @y * @y).sqrt() }
 pub fn Point.distance_to(self, other: Point) -> F64 { (self - other).length() }
 
+// How far the origin lies to the right of a step from this point, times the step's length.
+pub fn Point.cross(self, step: Point) -> F64 { @x * step.y - @y * step.x }
+
 // The point as SVG reads it.
 pub fn Point.coordinates(self) -> Text { "{@x.to_fixed(1)} {@y.to_fixed(1)}" }
 

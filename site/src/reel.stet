@@ -67,6 +67,13 @@ pub fn ticks_stirred(from: Point, to: Point) -> Int {
   }
 }
 
+// How fast a hand leaves the day spinning, if it lets go while moving so far in a millisecond. A
+// flick that's aimed through the eye goes across the whirl and not around it, so it spins nothing.
+pub fn speed_flicked(at: Point, velocity: Point) -> F64 {
+  if at.cross(velocity).abs() < eye_radius * velocity.length() { return 0.0 }
+  F64(ticks_stirred(at - velocity, at))
+}
+
 // The first point of a straight stroke that's in the eye, if any is.
 fn first_in_eye(from: Point, to: Point) -> Point? {
   if from.length() <= eye_radius { return from }
@@ -76,7 +83,7 @@ fn first_in_eye(from: Point, to: Point) -> Point? {
   // The middle lies this far ahead along the stroke's line, and this far to its side.
   forward = (to - from) / length
   ahead = -(from.x * forward.x + from.y * forward.y)
-  aside = from.x * forward.y - from.y * forward.x
+  aside = from.cross(forward)
   if ahead <= 0.0 or aside.abs() >= eye_radius { return none }
 
   to_rim = ahead - (eye_radius * eye_radius - aside * aside).sqrt()
