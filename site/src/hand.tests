@@ -135,6 +135,18 @@ test "a second finger is ignored, and an interrupted stir stays where it was" {
   expect time_shown(tab) == "12:13" and tab.count(css(".held")) == 1
 }
 
+// If a menu opens during a drag, it takes the button's release, and this is all that the page
+// hears.
+test "a mouse whose release was never reported stops stirring" {
+  tab = open_at_noon()
+  point_toward(tab, 0)
+  tab.pointer_down()
+  point_toward(tab, 90)
+  tab.fire_event(picture, "lostpointercapture")
+  point_toward(tab, 180)
+  expect time_shown(tab) == "12:09"
+}
+
 test "the arrow shows until the first stir, and doesn't come back" {
   tab = open_tab("/")
   set_minutes(tab, 0)
