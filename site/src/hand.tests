@@ -147,6 +147,26 @@ test "a mouse whose release was never reported stops stirring" {
   expect time_shown(tab) == "12:09"
 }
 
+test "however a press ends, the day stays where it was, and another pointer can take over" {
+  tab = open_at_noon()
+  point_toward(tab, 0)
+  tab.pointer_down()
+  point_toward(tab, each(0, 90))
+  left_at = time_shown(tab)
+  wait(1s)
+  ending = each("pointerup", "pointercancel", "lostpointercapture")
+  if ending == "pointerup" { tab.pointer_up() } else { tab.fire_event(picture, ending) }
+
+  point_toward(tab, 200)
+  wait(1s)
+  expect time_shown(tab) == left_at and tab.count(css(".held")) == 0
+
+  set_minutes(tab, 180)
+  tab.finger_down(picture, 0.0, -300.0)
+  tab.finger_move(picture, 300.0, -300.0)
+  expect time_shown(tab) == "12:04"
+}
+
 test "the arrow shows until the first stir, and doesn't come back" {
   tab = open_tab("/")
   set_minutes(tab, 0)
