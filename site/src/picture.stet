@@ -35,6 +35,7 @@ pub view Picture() {
       on.pointermove={hand.move(event)}
       on.pointerup={hand.lift(event)}
       on.pointercancel={hand.cancel(event)}
+      on.lostpointercapture={hand.cancel(event)}
     >
       <Ground now={winding.now} tally={winding.tally} sun={winding.sun_now}/>
       <Glow sun={winding.sun_now}/>
