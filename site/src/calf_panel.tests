@@ -1,6 +1,8 @@
 import test_tabs { css, open_tab, wait }
 import ./herd
-import ./reading { attribute, numbers, points, position, set_minutes, time_shown }
+import ./reading {
+  attribute, calf_numbered, numbers, paint, points, position, set_minutes, time_shown,
+}
 
 with test_tabs
 
@@ -47,4 +49,13 @@ test "Let go and Escape both stop following" {
   expect tab.count(css(".trails")) == 1
   if each(true, false) { tab.click("Let go") } else { tab.press("escape") }
   expect tab.count(css(".trails")) == 0 and tab.is_visible("Follow a calf")
+}
+
+test "the page doesn't say that every calf has its color while the last is still nearly white" {
+  tab = open_tab("/")
+  set_minutes(tab, 286)
+  expect herd.pairs[59].calf_name == "Toggle" and paint(tab, calf_numbered(59)) < 0.15
+  expect not tab.has_text(css("main"), "Every calf now wears")
+  set_minutes(tab, 291)
+  expect tab.has_text(css("main"), "Every calf now wears")
 }
