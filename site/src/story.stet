@@ -3,6 +3,7 @@ import ./animal { Tally }
 import ./day { Tick }
 import ./family { Family }
 import ./pair { Pair }
+import ./share { whole }
 
 pub fn of_herd(tally: Tally) -> Text {
   unfinished = Family.all.filter(family => tally.in_pen(family) < family.head_count())
@@ -23,6 +24,8 @@ pub fn of_herd(tally: Tally) -> Text {
 }
 
 pub fn of_calves(pairs: [Pair], now: Tick) -> Text {
+  claim result.starts_with("Every calf") == every pair in pairs { pair.paint_at(now) == whole }
+
   match pairs.count(pair => pair.paint_at(now) == 0) {
     0 => "Every calf now wears its mother’s color."
     1 => "One white speck is left: a calf still waiting for its color."
