@@ -27,6 +27,7 @@ pub fn of_calves(pairs: [Pair], now: Tick) -> Text {
   claim result.starts_with("Every calf") == every pair in pairs { pair.paint_at(now) == whole }
 
   match pairs.count(pair => pair.paint_at(now) == 0) {
+    0 if pairs.any(pair => pair.paint_at(now) < whole) => "The last of the color is soaking in."
     0 => "Every calf now wears its mother’s color."
     1 => "One white speck is left: a calf still waiting for its color."
     unpainted => "The {unpainted} white specks are calves, unpainted until they’ve run a lap beside their mothers."

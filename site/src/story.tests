@@ -18,5 +18,6 @@ test "the white specks are counted down to the last" {
   expect of_calves(herd.pairs, times[0] - 1).starts_with("The 60 white")
   expect of_calves(herd.pairs, times[0]).starts_with("The 59 white")
   expect of_calves(herd.pairs, times[58]).starts_with("One white")
-  expect of_calves(herd.pairs, times[59]).starts_with("Every calf")
+  expect of_calves(herd.pairs, times[59]).starts_with("The last of the color")
+  expect of_calves(herd.pairs, times[59] + 5 * minute).starts_with("Every calf")
 }
