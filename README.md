@@ -21,7 +21,7 @@ in Chromium.
 
 Nothing is simulated. An animal's place is a formula of the time, and the day has 360,000 ticks. The
 proofs cover every tick, and any route or pair that the types allow. They treat an animal as a
-point, so its dab or its wash may overlap a fence or another animal.
+point. Dabs overlap one another, and the faint wash behind one may brush over a fence.
 
 **Every proof stops short of the drawing,** since no claim can say what a view shows. A test bridges
 that gap: at each half hour, it finds all 450 animals drawn where the formulas put them, with the
@@ -54,8 +54,8 @@ overshoot. It isn't proved that the page never panics: some indexes and ranges a
   moves at most 5 cm in or out, and an eighth of a degree around.
 - **Only tested:** that the fences in those proofs are the ones that are drawn. At every minute, each
   grown animal is seen within the drawn fences, and it crosses once, between its own gateposts. Each
-  calf is watched for the four minutes around its crossing. Until 11:30, while the pens are small, the
-  whole outline of a grown animal that has come in stays within the walls.
+  calf is watched for the four minutes around its crossing. At every minute, a grown animal's whole
+  outline is within the fences too.
 
 ### Every calf ends in its mother's pen
 

@@ -48,11 +48,14 @@ MISTAKES = [
      "stet test site/src/tally_panel.tests",
      ("tally_panel.stet", "most={family.head_count()}", "most={tally.total()}")),
     ("the pens' walls are drawn late",
-     "stet test site/src/fences.tests --only small",
+     "stet test site/src/fences.tests --only outline",
      ("fences.stet", "pen_at(family, now)", "pen_at(family, max(now - 15_000, 0))")),
     ("animals loop too widely in a small pen",
-     "stet test site/src/fences.tests --only small",
+     "stet test site/src/fences.tests --only outline",
      ("route.stet", "mix(2_200, 4_200, pen.spread)", "4_300")),
+    ("the outermost animals run with their flanks through the corral's fence",
+     "stet test site/src/fences.tests --only outline",
+     ("route.stet", "20_200", "20_900")),
     ("grown animals are drawn to one side of their gates",
      "stet test site/src/fences.tests --only grown",
      ("reindeer.stet", "reindeer(Point.of(route.spot_at(now))",

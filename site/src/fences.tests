@@ -81,15 +81,16 @@ test "each calf is drawn going through its mother's gate" {
   }
 }
 
-test "while a pen is small, the whole of each animal in it is drawn within its walls" {
-  set_time_limit(4m)
+test "all day, no part of a dab's outline is drawn beyond a fence" {
+  set_time_limit(8m)
   tab = open_tab("/")
   var seen = Set<Family>()
-  for minutes in 20..=150 {
+  for minutes in 0..=360 {
     set_minutes(tab, minutes)
     drawn = Enclosures.drawn_in(tab)
     for (path, color) in dab_paths(tab) {
-      if is_inside(points(path.cut('m').0)[0], drawn.corral) { continue }
+      // No animal is three meters long, so one that's that far inside the corral is skipped.
+      if points(path.cut('m').0)[0].length() < 180.0 { continue }
       family = family_of(color)
       expect corners(path).filter(corner => not drawn.admit(family, corner)) == []
       seen.add(family)
