@@ -76,6 +76,10 @@ overshoot. It isn't proved that the page never panics: some indexes and ranges a
   in the next. One from each family is watched all the way around, beside one drawn animal. The
   calves' colors are read from screenshots at four times of day, and their mothers' at dusk.
 
+### Touching a calf shows the pair's paths
+
+- **Only tested:** both paths of all 60 pairs are read back, point by point, at three times of day.
+
 To see that the checks still bite, run slow/planted_mistakes.py. It plants mistakes in a copy of the
 project, one at a time, and fails if any goes uncaught.
 
@@ -86,6 +90,7 @@ project, one at a time, and fails if any goes uncaught.
 - The view rises as the pens spread. South is at the top, so the sun crosses from left to right.
 - The gray is partly the five colors overlapping, and partly a gray glaze that thins as the corral
   empties.
+- A pair's path is faint where it's yet to be run, and stops at the pen's wall until that has spread.
 - If your device asks for less motion, nothing moves by itself until you press Play.
 
 ## The code

@@ -41,6 +41,9 @@ MISTAKES = [
     ("a followed calf is painted early",
      "stet test site/src/calf_panel.tests",
      ("trails.stet", "<Calf pair={pair}", "<Calf pair={Pair { ..pair, meets: 1 }}")),
+    ("a trail is wrong between its ends",
+     "stet test site/src/trails.tests --only been",
+     ("trails.stet", "(step * stride)", "(step * stride / (if step < 200 { 2 } else { 1 }))")),
     ("a family's name stays where its pen's tip was at dawn",
      "stet test site/src/picture.tests",
      ("picture.stet", "pen_at(family, now)", "pen_at(family, 0)")),

@@ -54,6 +54,41 @@ test "the two trails start apart in the corral, and end together in the pen" {
   expect 0.0 < calf[900].distance_to(mother[900]) < 15.0 and calf[900].length() > 210.0
 }
 
+fn expect_trail(tab: BrowserTab, trail: Str, animal: Animal, now: Tick, walls: [Point]) {
+  behind = points(attribute(tab, "{trail} .behind", "d"))
+  ahead = points(attribute(tab, "{trail} .ahead", "d"))
+  expect behind.last() == ahead[0] and ahead[0].distance_to(Point.of(animal.spot_at(now))) < 0.08
+  expect points(attribute(tab, "{trail} .fresh", "d")) == behind[max(0, behind.size - 51)..]
+
+  passed = behind[..behind.size - 1]
+  expect (passed.size - 1) * stride <= now < passed.size * stride
+  whole_way = passed + ahead[1..]
+  for step, point in whole_way {
+    expect point.distance_to(Point.of(animal.spot_at(step * stride))) < 0.08
+  }
+
+  // It stops short of dusk only where it's about to meet the pen's wall.
+  end = ahead[ahead.size - 1]
+  expect whole_way.size * stride > dusk or walls.any(point => point.distance_to(end) < 30.0)
+}
+
+test "each pair's trails go just where the two have been, and where they will go" {
+  set_time_limit(120s)
+  tab = open_tab("/")
+  set_minutes(tab, 0)
+  tab.click("Follow a calf")
+  for i, pair in herd.pairs {
+    for minutes in [i, 100 + 2 * i, 360 - i] {
+      set_minutes(tab, minutes)
+      walls = points(attribute(tab, ".{pair.mother.family.name} .cloth", "d"))
+      expect_trail(tab, ".of-calf", :calf(pair), minutes * minute, walls)
+      expect_trail(tab, ".of-mother", :grown(pair.mother), minutes * minute, walls)
+    }
+
+    tab.click("Another calf")
+  }
+}
+
 test "the way ahead leads into the mother's pen, and is never drawn through its wall" {
   tab = open_tab("/")
   set_minutes(tab, 0)
