@@ -79,6 +79,7 @@ overshoot. It isn't proved that the page never panics: some indexes and ranges a
 ### Touching a calf shows the pair's paths
 
 - **Only tested:** both paths of all 60 pairs are read back, point by point, at three times of day.
+  A touch picks the calf that's under it, in a phone's window and in a large one.
 
 To see that the checks still bite, run slow/planted_mistakes.py. It plants mistakes in a copy of the
 project, one at a time, and fails if any goes uncaught.

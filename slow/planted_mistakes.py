@@ -44,6 +44,9 @@ MISTAKES = [
     ("a trail is wrong between its ends",
      "stet test site/src/trails.tests --only been",
      ("trails.stet", "(step * stride)", "(step * stride / (if step < 200 { 2 } else { 1 }))")),
+    ("a touch misses its calf in a small window",
+     "stet test site/src/trails.tests --only small",
+     ("hand.stet", "reach / event.width", "reach / max(event.width, 800.0)")),
     ("a family's name stays where its pen's tip was at dawn",
      "stet test site/src/picture.tests",
      ("picture.stet", "pen_at(family, now)", "pen_at(family, 0)")),

@@ -1,7 +1,8 @@
 import test_tabs { BrowserTab, css, open_tab }
 import ./herd
 import ./reading {
-  attribute, is_inside, picture, points, position, position_in_frame, set_minutes, time_shown,
+  attribute, calf_numbered, is_inside, picture, points, position, position_in_frame, set_minutes,
+  time_shown,
 }
 
 with test_tabs
@@ -25,6 +26,18 @@ test "touching a calf shows its trail without moving the day, and touching bare 
 
   touch(tab, Point { x: 0.0, y: -480.0 })
   expect tab.count(css(".trails")) == 0
+}
+
+test "in a small window or a large one, a touch picks the very calf that's under it" {
+  set_time_limit(180s)
+  tab = open_tab("/")
+  (width, height) = each((360, 700), (1920, 1080))
+  tab.resize(width, height)
+  for i in 0..herd.pairs.size by 3 {
+    set_minutes(tab, 6 * i)
+    touch(tab, position_in_frame(tab, calf_numbered(i)))
+    expect tab.texts(css("h2")) == [herd.pairs[i].calf_name]
+  }
 }
 
 test "a stir that starts on a calf doesn't follow it, and a stir doesn't lose one either" {
