@@ -32,16 +32,23 @@ pub fn Reel.spin(edit self, speed: F64) {
   @drive = if has_room and is_lively { :spinning(speed.clamp(-top_spin, top_spin)) } else { :still }
 }
 
+// It's running to this tick, or has come to rest on it.
+spec fn Reel.is_bound_for(self, tick: Tick) -> Bool {
+  if @drive is :running(to, _) { to == tick } else { @drive is :still and @now == tick }
+}
+
 pub fn Reel.run(edit self, to: Tick, speed: F64) {
   claim @now == old @now
+  claim @is_bound_for(to)
 
   @drive = if to == @now { :still } else { :running(to, speed) }
 }
 
 pub fn Reel.advance(edit self, milliseconds: F64) {
-  // A reel at rest stays there, and a run never backs up or overshoots.
+  // A reel at rest stays there, and a run never backs up, overshoots or gives up.
   claim if old @drive is :still { identical(self, old self) }
   claim if old @drive is :running(to, _) { min(old @now, to) <= @now <= max(old @now, to) }
+  claim if old @drive is :running(to, _) { @is_bound_for(to) }
 
   match @drive {
     :still => return
