@@ -25,19 +25,23 @@ point. Dabs overlap one another, and the faint wash behind one may brush over a 
 
 **Every proof stops short of the drawing,** since no claim can say what a view shows. A test bridges
 that gap: at each half hour, it finds all 450 animals drawn where the formulas put them, with the
-right family and amount of paint. The words and the gestures are only tested too, though it's proved
-that a stroke counts for just as much when it's retraced, and that Play and Wind back never
-overshoot. It isn't proved that the page never panics: some indexes and ranges are checked at run time.
+right family and amount of paint.
+
+The words, the gestures and the layout are only tested too, with three exceptions. It's proved that a
+stroke counts for just as much when it's retraced; that a run toward a moment, left to itself, never
+overshoots it or comes to rest anywhere else; and that every calf is said to have its color just when
+all are fully painted. It isn't proved that the page never panics: some indexes, ranges and sums are
+checked at run time.
 
 ### Any moment looks the same from either direction
 
-- **Proved:** the time, the count and the sun that the views are given follow from the tick alone,
+- **Proved:** the scene, which is the time, the count and the sun, follows from the tick alone,
   however the day is moving. The compiler also checks that the page uses no clock, timer or unseeded
   chance, and that only the winding waits for frames.
-- **Only tested:** that the views and styles add no memory of their own. A moment is reached from both
-  sides by the keys. Others are caught in the midst of a stir and a flick each way, Play and Wind back,
-  with a calf followed and without, and compared with a new page at rest. With a calf followed, the
-  whole picture is also compared by its pixels.
+- **Only tested:** that the views are given that scene, and that they and the styles add no memory of
+  their own. A moment is reached from both sides by the keys. Others are caught in the midst of a stir
+  and a flick each way, Play and Wind back, with a calf followed and without, and compared with a new
+  page at rest. With a calf followed, the whole picture is also compared by its pixels.
 - The opening hint, the buttons, and the marks on a calf that you point at or follow depend on you as
   well.
 
@@ -71,7 +75,7 @@ overshoot. It isn't proved that the page never panics: some indexes and ranges a
 
 - **Proved:** a calf with any color has already gone a full turn, within a meter across and 2.5 degrees
   along of its mother at every tick. It's unpainted at dawn, never loses color as the day goes on, and
-  is fully painted before it leaves the corral.
+  is fully painted by the time it leaves the corral.
 - **Only tested:** that it looks so. Each calf is drawn bare in the last minute of its lap, and tinted
   in the next. One from each family is watched all the way around, beside one drawn animal. The
   calves' colors are read from screenshots at four times of day, and their mothers' at dusk.
@@ -91,6 +95,7 @@ project, one at a time, and fails if any goes uncaught.
 - The view rises as the pens spread. South is at the top, so the sun crosses from left to right.
 - The gray is partly the five colors overlapping, and partly a gray glaze that thins as the corral
   empties.
+- A family's tracks in the snow deepen as its pen fills, so some show faintly before they've been run.
 - A pair's path is faint where it's yet to be run, and stops at the pen's wall until that has spread.
 - If your device asks for less motion, nothing moves by itself until you press Play.
 

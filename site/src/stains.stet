@@ -35,7 +35,7 @@ view Petal(pen: Pen, strength: F64) {
   <Tracks family={pen.family} strength={strength}/>
 }
 
-// The last lap that some of a family's animals ran, which is left in the snow as the corral clears.
+// The last lap of some of a family's animals, run yet or not, which shows as the corral clears.
 view Tracks(family: Family, strength: F64) {
   live routes = herd.grown.filter(route => route.family == family)[..tracks_per_family]
   live laps = @routes.map(last_lap).join("")
