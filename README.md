@@ -8,6 +8,8 @@ of a flower. The families are invented, and their colors stand in for earmarks.
   The part of a drag that crosses the very middle counts for nothing, and a flick that's aimed through
   it doesn't spin.
 - **Touch a calf** to see its path and its mother's. Touch bare snow, or press Escape, to let go.
+- **Their braid** shows how far apart the two are, all day. Press it or drag along it to go to a minute.
+- **Look closer** brings the view down to the pair, and **See it all** goes back.
 - The slider, the buttons and the keys ←, →, Home and End also move through the day.
 
 It's HTML and SVG, written in Stet. Stet's pages are experimental, and this one has only been tried
@@ -84,6 +86,26 @@ checked at run time.
 
 - **Only tested:** both paths of all 60 pairs are read back, point by point, at three times of day.
   A touch picks the calf that's under it, in a phone's window and in a large one.
+
+### The braid and the words agree with where the two are drawn
+
+- The gap between the strands is in proportion to the distance on the ground, on one scale for all
+  pairs, from 9:00 to 15:00. The calf's strand takes the family's color only as the calf does.
+- The distance is given to the nearest meter, halves up, or as "Side by side" under 1.5 m. Before they
+  meet, a calf that's under 3 m from its mother is "So close", and otherwise "Lost in the whirl".
+
+### Up close, the pair is always in the picture
+
+- The square is centered midway between the two, is as wide as their distance plus 16 m, and never
+  turns. Both stand at least 7 m inside its edges, and it never jumps as the day is wound.
+- Each path is its last 20 minutes. Paths and rings are as thin as in the wide view, and neither animal
+  nor its ring hides the other. Nothing on the ground passes behind the page's words.
+- Going on to another calf stays close. Letting go in any way returns to the wide view.
+
+### The picture and its controls are in sight together
+
+- At 390x800, 844x390 and 1440x900, the picture, the time, the braid, the distance, Play and the calf's
+  buttons all fit in the window. No control moves as the page is used.
 
 To see that the checks still bite, run slow/planted_mistakes.py. It plants mistakes in a copy of the
 project, one at a time, and fails if any goes uncaught.
