@@ -10,6 +10,9 @@ section {
 
 .biography { display: grid; gap: 0.5rem; }
 
+.heading { display: flex; align-items: baseline; justify-content: space-between; }
+.distance { color: var(--ink); white-space: nowrap; }
+
 h2 { margin: 0; font-size: 2rem; font-weight: 400; font-style: italic; line-height: 1; }
 
 .stage { min-height: 2lh; color: var(--ink); }

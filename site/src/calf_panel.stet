@@ -3,6 +3,7 @@ import ./day { Tick }
 import ./following
 import ./herd
 import ./pair { Pair }
+import ./span { Span }
 import ./story
 import ./winding
 
@@ -28,7 +29,10 @@ pub view CalfPanel() {
 
 view Biography(pair: Pair, now: Tick) {
   <div class="biography {pair.mother.family.name}">
-    <h2 aria-live="polite">{pair.calf_name}</h2>
+    <div class="heading">
+      <h2 aria-live="polite">{pair.calf_name}</h2>
+      <p class="distance">{story.of_distance(Span.of(pair, now).millimeters())}</p>
+    </div>
     <p class="key">
       <span class="of-calf">"its path"</span> <span class="of-mother">"its mother’s"</span>
     </p>

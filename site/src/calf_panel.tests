@@ -1,7 +1,7 @@
 import test_tabs { css, open_tab, wait }
 import ./herd
 import ./reading {
-  attribute, calf_numbered, numbers, paint, points, position, set_minutes, time_shown,
+  attribute, calf_numbered, follow_sleet, numbers, paint, points, position, set_minutes, time_shown,
 }
 
 with test_tabs
@@ -12,7 +12,7 @@ test "Follow a calf picks the next to be found, and each milestone winds to that
   set_minutes(tab, 90)
   tab.click("Follow a calf")
   expect tab.texts(css("h2")) == ["Nettle"]
-  expect tab.has_text(css(".stage"), "Lost in the whirl") and tab.count(css(".passed")) == 0
+  expect tab.has_text(css(".stage"), "So close") and tab.count(css(".passed")) == 0
 
   tab.click("Goes home 11:45")
   wait(3s)
@@ -58,4 +58,20 @@ test "the page doesn't say that every calf has its color while the last is still
   expect not tab.has_text(css("main"), "Every calf now wears")
   set_minutes(tab, 291)
   expect tab.has_text(css("main"), "Every calf now wears")
+}
+
+test "the words say how far Sleet is from its mother, and when it just misses her" {
+  tab = open_tab("/")
+  follow_sleet(tab)
+  for (minutes, distance, stage) in [
+    (55, "31 m apart", "Lost in the whirl, and calling for its mother."),
+    (134, "2 m apart", "So close, but they haven't found each other yet."),
+    (141, "17 m apart", "Lost in the whirl, and calling for its mother."),
+    (150, "Side by side", "So close, but they haven't found each other yet."),
+    (180, "Side by side", "Found her! They’re running their lap side by side."),
+    (360, "Side by side", "Home in the Cloudberry pen, at its mother’s flank."),
+  ] {
+    set_minutes(tab, minutes)
+    expect tab.texts(css(".distance, .stage")) == [distance, stage]
+  }
 }

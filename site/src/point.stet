@@ -1,7 +1,7 @@
 // The picture's coordinates. The corral's middle is the origin, y points down, and a unit is 10 cm.
 import ./ground { Spot, degree }
 
-const millimeters_per_unit = 100.0
+pub const millimeters_per_unit = 100.0
 
 pub data Point { x: F64 = 0.0, y: F64 = 0.0 }
 pub Point is vector

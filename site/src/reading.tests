@@ -12,6 +12,13 @@ pub fn time_shown(tab: BrowserTab) -> Text { tab.texts(css(".time")).join("") }
 
 pub fn set_minutes(tab: BrowserTab, minutes: Int) { tab.type("Time of day", "{minutes}") }
 
+// The calf that the button picks at 11:30.
+pub fn follow_sleet(tab: BrowserTab) {
+  set_minutes(tab, 150)
+  tab.click("Follow a calf")
+  expect tab.texts(css("h2")) == ["Sleet"]
+}
+
 // The numbers in a path or a transform.
 pub fn numbers(text: Str) -> List<F64> {
   spaced = text.bytes.map(c => if c is '0'..='9' | '.' | '-' { c } else { ' ' })

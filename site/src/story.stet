@@ -4,6 +4,7 @@ import ./day { Tick }
 import ./family { Family }
 import ./pair { Pair }
 import ./share { whole }
+import ./span { Span }
 
 pub fn of_herd(tally: Tally) -> Text {
   unfinished = Family.all.filter(family => tally.in_pen(family) < family.head_count())
@@ -34,8 +35,17 @@ pub fn of_calves(pairs: [Pair], now: Tick) -> Text {
   }
 }
 
+pub fn of_distance(millimeters: Size) -> Text {
+  if millimeters < 1_500 { return "Side by side" }
+  "{(millimeters + 500) / 1_000} m apart"
+}
+
 pub fn of_pair(pair: Pair, now: Tick) -> Text {
   family = pair.mother.family.title
+  if now < pair.meets and Span.of(pair, now).millimeters() < 3_000 {
+    return "So close, but they haven't found each other yet."
+  }
+
   if now < pair.meets { return "Lost in the whirl, and calling for its mother." }
   if now < pair.lap_ends() { return "Found her! They’re running their lap side by side." }
   if now < pair.mother.leaves { return "A {family} calf, keeping close until the gate." }

@@ -21,3 +21,10 @@ test "the white specks are counted down to the last" {
   expect of_calves(herd.pairs, times[59]).starts_with("The last of the color")
   expect of_calves(herd.pairs, times[59] + 5 * minute).starts_with("Every calf")
 }
+
+test "a distance is given to the nearest meter, with halves going up" {
+  expect [0, 1_499, 1_500, 2_499, 2_500, 16_500, 30_831].map(mm => of_distance(mm)) == [
+    "Side by side", "Side by side", "2 m apart", "2 m apart", "3 m apart", "17 m apart",
+    "31 m apart",
+  ]
+}
