@@ -1,4 +1,5 @@
 // An invitation to follow a calf, or the story of the one that's being followed.
+import ./braid { Braid }
 import ./day { Tick }
 import ./following
 import ./herd
@@ -33,6 +34,7 @@ view Biography(pair: Pair, now: Tick) {
       <h2 aria-live="polite">{pair.calf_name}</h2>
       <p class="distance">{story.of_distance(Span.of(pair, now).millimeters())}</p>
     </div>
+    <Braid pair={pair} now={now}/>
     <p class="key">
       <span class="of-calf">"its path"</span> <span class="of-mother">"its mother’s"</span>
     </p>
