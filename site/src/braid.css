@@ -1,3 +1,5 @@
+.braid { cursor: ew-resize; touch-action: none; user-select: none; -webkit-user-select: none; }
+
 .braid > svg {
   display: block;
   width: 100%;
@@ -6,7 +8,7 @@
   background: #ffffff70;
 }
 
-svg { overflow: visible; }
+svg { overflow: visible; pointer-events: none; }
 path { fill: none; stroke-linejoin: round; vector-effect: non-scaling-stroke; }
 
 .between { fill: var(--storm); fill-opacity: 0.12; }

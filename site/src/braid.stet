@@ -1,11 +1,13 @@
 // The whole day of a pair as two strands, which lie as far apart as the animals do.
 import ./day { Tick, dawn, dusk, minute }
 import ./ground { corral_radius }
+import ./hand
 import ./pair { Pair }
 import ./point { units }
 import ./share { fraction }
 import ./span { Span }
 import ./story
+import ./winding
 
 // A strand has a point at each multiple of this many ticks.
 const stride = 250
@@ -14,9 +16,34 @@ const stride = 250
 const tallness = units(2 * corral_radius)
 
 pub view Braid(pair: Pair, now: Tick) {
+  // The pointer that's dragging along the strip. Any others are ignored until it lets go.
+  var holder: Int? = none
   live gap = Span.of(pair, now).length()
 
-  <div class="braid" role="img" aria-label="How far {pair.calf_name} is from its mother, all day">
+  fn press(event: PointerEvent) {
+    if not hand.can_take_hold(event, @holder) { return }
+    @holder = event.id
+    drag(event)
+  }
+
+  fn drag(event: PointerEvent) {
+    if @holder == event.id { winding.jump_to(nearest_minute(event.x / event.width)) }
+  }
+
+  fn lift(event: PointerEvent) {
+    if @holder == event.id { @holder = none }
+  }
+
+  <div
+    class="braid"
+    role="img"
+    aria-label="How far {pair.calf_name} is from its mother, all day"
+    on.pointerdown={press(event)}
+    on.pointermove={drag(event)}
+    on.pointerup={lift(event)}
+    on.pointercancel={lift(event)}
+    on.lostpointercapture={lift(event)}
+  >
     <svg>
       for (title, tick) in story.milestones(pair) key title {
         <g class="milestone" class.reached={now >= tick}>
@@ -67,6 +94,14 @@ fn strand(depths: [F64]) -> List<Text> {
     step => "{F64(step * stride) / F64(minute)} {depths[step].to_fixed(1)}",
   )
 }
+
+// The minute at this fraction of the way along the strip, or at the end that it's beyond.
+fn nearest_minute(along: F64) -> Tick {
+  (along * F64(dusk / minute)).round().to_int_clamped(dawn / minute, dusk / minute) * minute
+}
+
+expect [-0.3, 0.0013, 0.0014, 0.5, 0.9987, 7.0].map(nearest_minute)
+  == [dawn, dawn, minute, 180 * minute, dusk, dusk]
 
 fn across(tick: Tick) -> Text { "{(100.0 * F64(tick) / F64(dusk)).to_fixed(4)}%" }
 fn down(depth: F64) -> Text { "{(50.0 + 100.0 * depth / tallness).to_fixed(2)}%" }

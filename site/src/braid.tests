@@ -1,7 +1,7 @@
-import test_tabs { BrowserTab, css, open_tab }
+import test_tabs { BrowserTab, css, open_tab, wait }
 import ./herd
 import ./point { Point }
-import ./reading { attribute, follow_sleet, numbers, points, position, set_minutes }
+import ./reading { attribute, follow_sleet, numbers, points, position, set_minutes, time_shown }
 
 with test_tabs
 
@@ -87,4 +87,58 @@ test "every pair's braid and words agree with where the two are drawn" {
 
     tab.click("Another calf")
   }
+}
+
+const braid: Text = css(".braid")
+
+// How many pixels from the strip's left end a minute of the day is.
+fn pixels_to(tab: BrowserTab, minutes: F64) -> F64 {
+  tab.bounding_box(braid).width * minutes / 360.0
+}
+
+test "a press on the braid stops the day at that minute, and a drag stops at its ends" {
+  tab = open_tab("/")
+  tab.set_frame_rate(5)
+  follow_sleet(tab)
+  tab.click(each("Play", "Wind back"))
+  tab.point_at(braid, pixels_to(tab, 180.0), 30.0)
+  tab.pointer_down()
+  wait(1s)
+  expect time_shown(tab) == "12:00" and tab.is_visible("Play")
+
+  for (minutes, time) in [(400.0, "15:00"), (99.7, "10:40"), (100.3, "10:40"), (-90.0, "9:00")] {
+    tab.point_at(braid, pixels_to(tab, minutes), -40.0)
+    expect time_shown(tab) == time
+    expect minutes_at(tab, ".present line", "x1").is_near(minutes.round().clamp(0.0, 360.0), 0.001)
+  }
+
+  tab.pointer_up()
+  expect tab.texts(css("h2")) == ["Sleet"]
+}
+
+test "however a press on the braid ends, the bare pointer no longer moves the day" {
+  tab = open_tab("/")
+  follow_sleet(tab)
+  tab.point_at(braid, pixels_to(tab, 60.0), 30.0)
+  expect time_shown(tab) == "11:30"
+  tab.pointer_down()
+  ending = each("pointerup", "pointercancel", "lostpointercapture")
+  if ending == "pointerup" { tab.pointer_up() } else { tab.fire_event(braid, ending) }
+  tab.point_at(braid, pixels_to(tab, 300.0), 30.0)
+  expect time_shown(tab) == "10:00"
+}
+
+test "a finger drags along the braid, and a second finger and a right click are ignored" {
+  tab = open_tab("/")
+  follow_sleet(tab)
+  tab.right_click(braid)
+  expect time_shown(tab) == "11:30"
+
+  tab.finger_down(braid, pixels_to(tab, 60.0), 30.0)
+  tab.finger_down(braid, pixels_to(tab, 300.0), 30.0, finger: 2)
+  tab.finger_move(braid, pixels_to(tab, 330.0), 30.0, finger: 2)
+  tab.finger_up(finger: 2)
+  expect time_shown(tab) == "10:00"
+  tab.finger_move(braid, pixels_to(tab, 120.0), -60.0)
+  expect time_shown(tab) == "11:00"
 }

@@ -30,10 +30,13 @@ pub live hovered_calf: Int? = if @hovering is some(tip) {
   none
 }
 
+// A press that opens a menu, as Ctrl and a click does on a Mac, may never be reported as lifted.
+pub fn can_take_hold(event: PointerEvent, held_by: Int?) -> Bool {
+  event.button == 0 and not event.ctrl and (held_by is none or held_by == event.id)
+}
+
 pub fn press(event: PointerEvent) {
-  // A press that opens a menu, as Ctrl and a click does on a Mac, may never be reported as lifted.
-  if event.button != 0 or event.ctrl { return }
-  if @is_holding and @holder != event.id { return }
+  if not can_take_hold(event, @holder) { return }
   @holder = event.id
   @pointers.press(event)
   @flick = Flick()
