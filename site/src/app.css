@@ -6,11 +6,12 @@ main {
     "title picture tally" auto
     "clock picture calf" 1fr
     / minmax(14.5rem, 1fr) minmax(0, 100dvh) minmax(14.5rem, 1fr);
-  min-height: max(100dvh, 33rem); /* That leaves room for a calf's story under the count. */
+  min-height: max(100dvh, 35rem); /* That leaves room for a calf's story under the count. */
   padding: 0 2rem;
   overflow: clip;
   background: var(--snow);
   color: var(--ink);
+  --edge: 2rem; /* How far the words keep from the window's top and bottom. */
 }
 
 /* The paper's tooth shows through the paint, and stays under the words. */
@@ -27,7 +28,7 @@ header {
   grid-area: title;
   z-index: 1;
   max-width: 19rem;
-  padding-top: 2rem;
+  padding-top: var(--edge);
 }
 
 h1 {
@@ -37,6 +38,10 @@ h1 {
   font-style: italic;
   line-height: 0.98;
   letter-spacing: -0.02em;
+}
+
+@media (height < 760px) {
+  main { --edge: 1rem; }
 }
 
 @media (width < 1000px) {
@@ -51,4 +56,31 @@ h1 {
 
 @media (width < 600px) {
   main { grid-template: "title" "picture" "clock" "calf" "tally" 1fr / minmax(0, 1fr); }
+
+  header { padding: 0.6rem 0 0.25rem; font-size: 0.85rem; }
+  h1 { margin-bottom: 0.3rem; font-size: 1.8rem; }
+}
+
+/* On a phone that's on its side, the picture has the controls to its left and right. */
+@media (width >= 640px) and (height < 600px) {
+  main {
+    grid-template:
+      "clock picture calf" max(100svh, 21rem)
+      ". tally calf" 1fr
+      / minmax(12rem, 1fr) minmax(0, 100svh) minmax(12rem, 1fr);
+    column-gap: 0.5rem;
+    padding: 0 0.75rem 1rem;
+    font-size: 0.9rem;
+    --edge: 0.6rem;
+  }
+
+  header {
+    grid-area: clock;
+    align-self: start;
+    max-width: 19rem;
+    padding-top: var(--edge);
+    font-size: 0.85rem;
+  }
+
+  h1 { margin-bottom: 0.4rem; font-size: 1.6rem; }
 }

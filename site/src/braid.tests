@@ -1,6 +1,5 @@
 import test_tabs { BrowserTab, css, open_tab, wait }
 import ./herd
-import ./point { Point }
 import ./reading { attribute, follow_sleet, numbers, points, position, set_minutes, time_shown }
 
 with test_tabs

@@ -5,7 +5,7 @@ section {
   display: grid;
   gap: 0.8rem;
   width: 13.5rem;
-  padding-bottom: 2rem;
+  padding-bottom: var(--edge);
 }
 
 .biography { display: grid; gap: 0.5rem; }
@@ -53,9 +53,32 @@ time { margin-left: auto; }
 
 .row { grid-template-columns: 8rem 5rem; }
 
-@media (width < 1000px) {
+/* Here the panel grows upward, so the words that change go above the braid. */
+@media (width >= 1000px) and (height >= 600px) {
+  .heading, .stage { order: -1; }
+}
+
+@media (height < 760px), (width < 600px) {
+  section { gap: 0.4rem; }
+  h2 { font-size: 1.6rem; }
+
+  .biography { gap: 0.2rem; --braid-height: 3.6rem; }
+}
+
+/* Here it grows downward, so the buttons go above the words that change. */
+@media (width < 1000px), (height < 600px) {
   section { place-self: start; width: 100%; padding: 1.5rem 0 0; reading-flow: grid-order; }
 
-  /* Here the panel grows downward, so the buttons go above the words that change. */
   .row { order: -1; }
+}
+
+@media (width < 600px) {
+  section { padding-top: 0.5rem; }
+}
+
+@media (width >= 640px) and (height < 600px) {
+  section { justify-self: end; max-width: 19rem; padding-top: var(--edge); }
+
+  .stage { min-height: 3lh; }
+  .row { grid-template-columns: 8fr 5fr; }
 }

@@ -35,10 +35,10 @@ view Biography(pair: Pair, now: Tick) {
       <p class="distance">{story.of_distance(Span.of(pair, now).millimeters())}</p>
     </div>
     <Braid pair={pair} now={now}/>
+    <p class="stage">{story.of_pair(pair, now)}</p>
     <p class="key">
       <span class="of-calf">"its path"</span> <span class="of-mother">"its mother’s"</span>
     </p>
-    <p class="stage">{story.of_pair(pair, now)}</p>
     <div class="milestones">
       for (title, tick) in story.milestones(pair) key title {
         <button class="plain" class.passed={now >= tick} on.click={winding.rush_to(tick)}>

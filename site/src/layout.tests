@@ -1,13 +1,15 @@
 // Nothing moves out from under the pointer, whatever the words around it say.
-import test_tabs { BoundingBox, BrowserTab, css, open_tab }
-import ./reading { set_minutes }
+import test_tabs { BoundingBox, BrowserTab, css, open_blank_tab, open_tab }
+import ./reading { follow_sleet, picture, set_minutes }
 
 with test_tabs
 
-// Where the picture and the controls that are always there lie on the page, however it's scrolled.
-fn places(tab: BrowserTab) -> List<BoundingBox> {
+const always_there: Text =
+  css(".picture, [aria-label='The day'] :is(input, button), .row button:first-child")
+
+// Where these lie on the page, however it's scrolled.
+fn places(tab: BrowserTab, controls: Str = always_there) -> List<BoundingBox> {
   top = tab.bounding_box(css("main")).y
-  controls = css(".picture, [aria-label='The day'] :is(input, button), .row button:first-child")
   tab.bounding_boxes(controls).map(box => BoundingBox { ..box, y: box.y - top })
 }
 
@@ -27,5 +29,47 @@ test "in any window, the picture and the controls stay put as the page is used" 
       expect places(tab) == at_first
       expect not tab.overflows_horizontally(css("section, button"))
     }
+  }
+}
+
+// A touch screen has larger buttons.
+fn open_in(width: Int, height: Int, is_touched: Bool) -> BrowserTab {
+  tab = open_blank_tab()
+  if is_touched { tab.add_touch_screen() }
+  tab.resize(width, height)
+  tab.visit("/")
+  tab.set_frame_rate(5)
+  tab
+}
+
+test "the braid and the calf's buttons stay put too, whatever the words say" {
+  set_time_limit(120s)
+  (width, height) = each((320, 600), (390, 800), (640, 360), (844, 390), (1000, 600), (1280, 760))
+  tab = open_in(width, height, is_touched: each(false, true))
+  set_minutes(tab, 150)
+  alone = places(tab)
+  follow_sleet(tab)
+  controls = css(".braid, [aria-label='The calves'] button")
+  at_first = places(tab, controls)
+
+  for minutes in [55, 134, 180, 240, 360] {
+    set_minutes(tab, minutes)
+    expect places(tab) == alone and places(tab, controls) == at_first
+    expect not tab.overflows_horizontally(css("html, section, button"))
+  }
+}
+
+test "the picture, the time, the braid, the distance and the buttons are all in sight together" {
+  set_time_limit(120s)
+  (width, height) = each((390, 800), (844, 390), (1440, 900))
+  tab = open_in(width, height, is_touched: each(false, true))
+  follow_sleet(tab)
+
+  parts = [picture, css(".time"), css(".braid"), css(".distance"), "Play", "Another calf", "Let go"]
+  boxes = parts.map(part => tab.bounding_box(part))
+  for i, box in boxes {
+    expect 0.0 <= box.x and box.x + box.width <= F64(width)
+    expect 0.0 <= box.y and box.y + box.height <= F64(height)
+    expect not boxes[..i].any(other => other.overlaps(box))
   }
 }

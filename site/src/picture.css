@@ -32,10 +32,14 @@ text {
   dominant-baseline: central;
 }
 
-@media (width < 600px) {
+@media (width < 600px), (height < 600px) {
   text { font-size: 30px; }
 }
 
 @media (width < 1000px) {
   .picture { justify-self: center; width: min(100% + 2.5rem, 100svh); }
+}
+
+@media (width >= 640px) and (height < 600px) {
+  .picture { width: 100%; }
 }

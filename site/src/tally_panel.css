@@ -4,7 +4,7 @@ section {
   justify-self: end;
   align-self: start;
   width: 13.5rem;
-  margin-top: 2rem;
+  margin-top: var(--edge);
 }
 
 dl { display: grid; gap: 0.1rem; margin: 0; }
@@ -35,4 +35,8 @@ div:not(.total) > dt::before {
 
 @media (width < 1000px) {
   section { width: 100%; margin-top: 1.5rem; }
+}
+
+@media (width >= 640px) and (height < 600px) {
+  section { justify-self: center; width: 13.5rem; margin-top: 1rem; }
 }
