@@ -51,7 +51,8 @@ h2 { margin: 0; font-size: 2rem; font-weight: 400; font-style: italic; line-heig
 
 time { margin-left: auto; }
 
-.row { grid-template-columns: 8rem 5rem; }
+.row { grid-template-columns: 8fr 5fr; row-gap: 0.3rem; reading-flow: grid-order; }
+.closer { grid-column: 1 / -1; order: -1; }
 
 /* Here the panel grows upward, so the words that change go above the braid. */
 @media (width >= 1000px) and (height >= 600px) {
@@ -70,15 +71,18 @@ time { margin-left: auto; }
   section { place-self: start; width: 100%; padding: 1.5rem 0 0; reading-flow: grid-order; }
 
   .row { order: -1; }
+  .closer { order: 1; }
 }
 
 @media (width < 600px) {
   section { padding-top: 0.5rem; }
+
+  .row { grid-template-columns: 8fr 7.5fr 5fr; }
+  .closer { grid-column: auto; order: 0; }
 }
 
 @media (width >= 640px) and (height < 600px) {
   section { justify-self: end; max-width: 19rem; padding-top: var(--edge); }
 
   .stage { min-height: 3lh; }
-  .row { grid-template-columns: 8fr 5fr; }
 }

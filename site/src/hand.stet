@@ -76,8 +76,8 @@ fn Fingertip.of(event: PointerEvent) -> Fingertip {
 }
 
 fn Fingertip.calf_under(self, now: Tick) -> Int? {
-  zoom = camera.zoom_at(now)
-  herd.calf_near(@at / zoom, @reach / zoom, now)
+  lens = following.camera_now
+  herd.calf_near(lens.ground_under(@at), @reach / lens.zoom, now)
 }
 
 // How far the day is wound by a stroke of so many pixels, which ends at the event.

@@ -1,5 +1,5 @@
 import test_tabs { BrowserTab, css, open_tab, wait }
-import ./reading { attribute, picture, set_minutes, time_shown }
+import ./reading { attribute, follow_sleet, picture, set_minutes, time_shown }
 
 with test_tabs
 
@@ -173,4 +173,20 @@ test "the arrow shows until the first stir, and doesn't come back" {
   expect tab.count(css(".invitation")) == 1
   stir(tab, [0, 60, 0])
   expect time_shown(tab) == "9:00" and tab.count(css(".invitation")) == 0
+}
+
+test "up close, a circle around the picture's middle is still 36 minutes, and can be retraced" {
+  tab = open_at_noon()
+  follow_sleet(tab)
+  set_minutes(tab, 180)
+  tab.click("Look closer")
+  at_noon = attribute(tab, ".ground", "transform")
+  stir(tab, [0, 90, 180, 270, 360])
+  expect time_shown(tab) == "12:36" and attribute(tab, ".ground", "transform") != at_noon
+  stir(tab, [360, 270, 180, 90, 0])
+  expect time_shown(tab) == "12:00" and attribute(tab, ".ground", "transform") == at_noon
+
+  flick_to(tab, Point { y: -250.0 }, Point { x: 2.0 })
+  wait(1s)
+  expect time_shown(tab) > "12:10" and tab.is_visible("See it all")
 }

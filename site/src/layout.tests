@@ -1,6 +1,6 @@
 // Nothing moves out from under the pointer, whatever the words around it say.
 import test_tabs { BoundingBox, BrowserTab, css, open_blank_tab, open_tab }
-import ./reading { follow_sleet, picture, set_minutes }
+import ./reading { follow_sleet, picture, set_minutes, time_shown }
 
 with test_tabs
 
@@ -54,6 +54,7 @@ test "the braid and the calf's buttons stay put too, whatever the words say" {
 
   for minutes in [55, 134, 180, 240, 360] {
     set_minutes(tab, minutes)
+    tab.click(css(".closer"))
     expect places(tab) == alone and places(tab, controls) == at_first
     expect not tab.overflows_horizontally(css("html, section, button"))
   }
@@ -64,8 +65,13 @@ test "the picture, the time, the braid, the distance and the buttons are all in 
   (width, height) = each((390, 800), (844, 390), (1440, 900))
   tab = open_in(width, height, is_touched: each(false, true))
   follow_sleet(tab)
+  tab.click("Look closer")
+  tab.finger_down(css(".braid"), 10.0, 30.0)
+  tab.finger_move(css(".braid"), tab.bounding_box(css(".braid")).width / 2.0, 10.0)
+  expect time_shown(tab) == "12:00"
 
-  parts = [picture, css(".time"), css(".braid"), css(".distance"), "Play", "Another calf", "Let go"]
+  buttons: List<Text> = ["Play", "Another calf", "See it all", "Let go"]
+  parts = buttons + [picture, css(".time"), css(".braid"), css(".distance")]
   boxes = parts.map(part => tab.bounding_box(part))
   for i, box in boxes {
     expect 0.0 <= box.x and box.x + box.width <= F64(width)

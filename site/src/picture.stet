@@ -28,6 +28,7 @@ pub view Picture() {
       viewBox="{-reach} {-reach} {2.0 * reach} {2.0 * reach}"
       role="img"
       aria-label="The herd, seen from above"
+      class.close={following.is_close}
       class.held={hand.is_holding}
       class.over-calf={hand.hovered_calf is not none}
       on.pointerleave={hand.leave()}
@@ -38,15 +39,17 @@ pub view Picture() {
       on.lostpointercapture={hand.cancel(event)}
     >
       <Ground now={winding.now} tally={winding.tally} sun={winding.sun_now}/>
-      <Glow sun={winding.sun_now}/>
-      for family in Family.all { <PenName family={family} now={winding.now}/> }
+      if not following.is_close {
+        <Glow sun={winding.sun_now}/>
+        for family in Family.all { <PenName family={family} now={winding.now}/> }
+      }
     </svg>
     if @is_inviting { <Invitation/> }
   </div>
 }
 
 view Ground(now: Tick, tally: Tally, sun: Sun) {
-  <g class="ground" transform="scale({camera.zoom_at(now)})">
+  <g class="ground" transform={following.camera_now.transform()}>
     <Woods sun={sun} horizon={1.2 * reach / camera.zoom_at(now)}/>
     <Petals now={now} tally={tally}/>
     <Shadows now={now} sun={sun}/>

@@ -34,9 +34,20 @@ pub fn position(tab: BrowserTab, selector: Str) -> Point {
   points(attribute(tab, selector, "transform"))[0]
 }
 
+// Where a point on the ground is drawn in the picture's frame.
+pub fn in_frame(tab: BrowserTab, point: Point) -> Point {
+  [zoom, x, y] = numbers(attribute(tab, ".ground", "transform")) else panic("it's no scale and shift")
+  (point + Point { x, y }) * zoom
+}
+
 // Where an animal is in the picture's frame, which is what the pointer's steps take.
 pub fn position_in_frame(tab: BrowserTab, selector: Str) -> Point {
-  position(tab, selector) * numbers(attribute(tab, ".ground", "transform"))[0]
+  in_frame(tab, position(tab, selector))
+}
+
+// How wide the picture's square is on the ground.
+pub fn meters_across(tab: BrowserTab) -> F64 {
+  100.0 / numbers(attribute(tab, ".ground", "transform"))[0]
 }
 
 // Each grown animal's own part of its coat's path, and the classes that color it.
