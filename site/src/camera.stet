@@ -16,11 +16,19 @@ pub data Camera { middle: Point, zoom: F64 }
 pub fn Camera.wide(now: Tick) -> Camera { Camera { middle: Point {}, zoom: zoom_at(now) } }
 
 pub fn Camera.close_on(span: Span) -> Camera {
-  Camera { middle: (span.calf + span.mother) / 2.0, zoom: 2.0 * reach / (span.length() + elbow_room) }
+  Camera {
+    middle: (span.calf + span.mother) / 2.0,
+    zoom: 2.0 * reach / (span.length() + elbow_room),
+  }
 }
 
 // The point on the ground that's drawn at this point of the frame.
 pub fn Camera.ground_under(self, in_frame: Point) -> Point { @middle + in_frame / @zoom }
+
+// Whether anything within this distance of a point on the ground could be in the frame.
+pub fn Camera.sees(self, point: Point, radius: F64) -> Bool {
+  max((point.x - @middle.x).abs(), (point.y - @middle.y).abs()) - radius < reach / @zoom
+}
 
 // An SVG transform from the ground to the frame.
 pub fn Camera.transform(self) -> Text {

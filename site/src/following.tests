@@ -13,16 +13,13 @@ fn is_wide(tab: BrowserTab) -> Bool {
     and tab.count(css("svg text")) == 5
 }
 
-fn mother_in_frame(tab: BrowserTab) -> Point {
-  in_frame(tab, points(attribute(tab, ".trails .mother", "d"))[0])
-}
-
 // The two are on opposite sides of the middle, and the square is 16 m wider than they're apart.
 fn expect_close(tab: BrowserTab) {
-  (calf, mother) = (position_in_frame(tab, ".trails .calf"), mother_in_frame(tab))
+  calf = position_in_frame(tab, ".trails .calf")
+  mother = position_in_frame(tab, ".trails .mother")
   across = meters_across(tab)
-  expect (calf + mother).length() < 1.0
-  expect (across * (1.0 - calf.distance_to(mother) / 1000.0)).is_near(16.0, 0.02)
+  expect (calf + mother).length() < 0.1
+  expect (across * (1.0 - calf.distance_to(mother) / 1000.0)).is_near(16.0, 0.002)
 }
 
 test "Look closer goes with Sleet and its mother through the whirl and into their pen" {

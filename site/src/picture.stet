@@ -11,10 +11,10 @@ import ./herd
 import ./invitation { Invitation }
 import ./light { Glow, Shadows }
 import ./point { Point, units }
-import ./reindeer { Calves, Herd }
+import ./reindeer { Calves, CloseHerd, Herd }
 import ./stains { Petals, Storm, Veil }
 import ./sun { Sun }
-import ./trails { Halo, Trails }
+import ./trails { CloseTrails, Halo, Trails }
 import ./weather { Weather }
 import ./winding
 import ./woods { Woods }
@@ -49,20 +49,35 @@ pub view Picture() {
 }
 
 view Ground(now: Tick, tally: Tally, sun: Sun) {
-  <g class="ground" transform={following.camera_now.transform()}>
+  live lens = following.camera_now
+
+  // Lines that are multiplied by this are as thin up close as they are in the wide view.
+  live thinning = camera.zoom_at(now) / @lens.zoom
+
+  <g class="ground" transform={@lens.transform()}>
     <Woods sun={sun} horizon={1.2 * reach / camera.zoom_at(now)}/>
     <Petals now={now} tally={tally}/>
     <Shadows now={now} sun={sun}/>
-    <Herd now={now}/>
+    if following.is_close { <CloseHerd now={now} lens={@lens}/> } else { <Herd now={now}/> }
     <Storm tally={tally}/>
     <Weather now={now}/>
     if hand.hovered_calf is some(calf) {
-      <Halo at={Point.of(herd.pairs[calf].calf_spot_at(now))} radius={10.0}/>
+      <g style.--thinning={@thinning}>
+        <Halo at={Point.of(herd.pairs[calf].calf_spot_at(now))} radius={10.0}/>
+      </g>
     }
-    <Calves now={now}/>
+    <Calves now={now} is_close={following.is_close}/>
     if following.followed_pair is not none { <Veil now={now}/> }
     <Fences now={now}/>
-    if following.followed_pair is some(pair) { <Trails pair={pair} now={now}/> }
+    if following.followed_pair is some(pair) {
+      <g style.--thinning={@thinning}>
+        if following.is_close {
+          <CloseTrails pair={pair} now={now}/>
+        } else {
+          <Trails pair={pair} now={now}/>
+        }
+      </g>
+    }
   </g>
 }
 

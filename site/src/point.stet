@@ -30,6 +30,9 @@ pub fn Point.cross(self, step: Point) -> F64 { @x * step.y - @y * step.x }
 // The point as SVG reads it.
 pub fn Point.coordinates(self) -> Text { "{@x.to_fixed(1)} {@y.to_fixed(1)}" }
 
+// Up close, a centimeter is enough to see.
+pub fn Point.fine_coordinates(self) -> Text { "{@x.to_fixed(2)} {@y.to_fixed(2)}" }
+
 // An SVG path through these spots.
 pub fn path_through(spots: [Spot]) -> Text {
   if spots.is_empty() { return "" }

@@ -36,7 +36,8 @@ pub fn position(tab: BrowserTab, selector: Str) -> Point {
 
 // Where a point on the ground is drawn in the picture's frame.
 pub fn in_frame(tab: BrowserTab, point: Point) -> Point {
-  [zoom, x, y] = numbers(attribute(tab, ".ground", "transform")) else panic("it's no scale and shift")
+  [zoom, x, y] =
+    numbers(attribute(tab, ".ground", "transform")) else panic("it's no scale and shift")
   (point + Point { x, y }) * zoom
 }
 

@@ -16,3 +16,22 @@
   stroke-width: 0.6;
   stroke-opacity: 0.7;
 }
+
+/* Paint gathers at the edge of a dab as it dries. */
+.likenesses path {
+  fill: var(--pigment);
+  fill-opacity: 0.3;
+  stroke: var(--pigment);
+  stroke-width: 0.16;
+  stroke-opacity: 0.55;
+}
+
+:global(.close) .calf { stroke-width: 0.22; }
+
+/* A calf that's followed may cross right over its mother, who has to show through. */
+:global(.close .trails) .calf {
+  fill-opacity: 0.8;
+  stroke: var(--ink);
+  stroke-width: 0.3;
+  stroke-opacity: 1;
+}

@@ -1,6 +1,7 @@
 // Each reindeer is a translucent dab, which drags a thinner wash of its color behind it. Where the
 // five colors' washes overlap, they make gray.
 import ./animal { Animal }
+import ./camera { Camera }
 import ./day { Tick, dawn, dusk }
 import ./family { Family }
 import ./ground { Spot, full_turn }
@@ -46,22 +47,47 @@ pub view Herd(now: Tick) {
   </g>
 }
 
-pub view Calves(now: Tick) {
-  <g class="calves">
-    for pair in herd.pairs key pair.calf_name { <Calf pair={pair} now={now}/> }
+// Up close, the coats' outlines would be seen to turn by steps, so each animal that's in view has
+// a shape of its own.
+pub view CloseHerd(now: Tick, lens: Camera) {
+  <g class="likenesses">
+    for i, route in herd.grown key i {
+      if lens.sees(Point.of(route.spot_at(now)), shapes.reindeer_radius) {
+        <path
+          class="{route.family.name}"
+          d={shapes.close_reindeer}
+          transform={close_placement(:grown(route), now)}
+        />
+      }
+    }
   </g>
 }
 
-pub view Calf(pair: Pair, now: Tick) {
-  live at = Point.of(pair.calf_spot_at(now))
+pub view Calves(now: Tick, is_close: Bool) {
+  <g class="calves">
+    for pair in herd.pairs key pair.calf_name { <Calf pair={pair} now={now} is_close={is_close}/> }
+  </g>
+}
+
+pub view Calf(pair: Pair, now: Tick, is_close: Bool = false) {
   live paint = fraction(pair.paint_at(now))
 
   <path
     class="calf {pair.mother.family.name}"
-    d={shapes.calf}
-    transform="translate({@at.coordinates()}) rotate({heading(:calf(pair), now).to_fixed(0)})"
+    d={if is_close { shapes.close_calf[..] } else { shapes.calf }}
+    transform={if is_close { close_placement(:calf(pair), now) } else { placement(pair, now) }}
     style.--paint={@paint}
   />
+}
+
+fn placement(pair: Pair, now: Tick) -> Text {
+  at = Point.of(pair.calf_spot_at(now))
+  "translate({at.coordinates()}) rotate({heading(:calf(pair), now).to_fixed(0)})"
+}
+
+pub fn close_placement(animal: Animal, now: Tick) -> Text {
+  at = Point.of(animal.spot_at(now))
+  "translate({at.fine_coordinates()}) rotate({heading(animal, now).to_fixed(1)})"
 }
 
 pub fn dab(route: Route, now: Tick) -> Text {

@@ -1,7 +1,8 @@
-import test_tabs { open_tab }
+import test_tabs { css, open_tab }
 import ./day { minute }
 import ./reading {
-  attribute, calf_numbered, corners, dabs, is_inside, paint, points, position, set_minutes,
+  attribute, calf_numbered, corners, dabs, follow_sleet, in_frame, is_inside, meters_across, paint,
+  picture, points, position, set_minutes,
 }
 
 test "an animal's nose points the way that it's going, and its wash trails behind it" {
@@ -105,4 +106,59 @@ test "the style sheet gives a calf its pigment only in proportion to its paint" 
   colored = rule.cut('}').0.split(';').list().filter(line => line.contains("--pigment"))
   expect colored.any(line => line.trim().starts_with("fill:"))
   expect colored.filter(line => not line.contains("var(--pigment) calc(var(--paint) * ")) == []
+}
+
+test "up close, every animal that's in the square is drawn where the rules put it" with test_tabs {
+  set_time_limit(120s)
+  tab = open_tab("/")
+  follow_sleet(tab)
+  tab.click("Look closer")
+  for minutes in [55, 180, 252, 360] {
+    set_minutes(tab, minutes)
+    now = minutes * minute
+
+    var unmatched = List.filled_by(tab.count(css(".likenesses path")), i => {
+      likeness = ".likenesses path:nth-child({i + 1})"
+      (position(tab, likeness), attribute(tab, likeness, "class"))
+    })
+
+    // An animal that stands a meter and a half outside the square may still reach into it.
+    edge = 500.0 + 1_500.0 / meters_across(tab)
+    for route in herd.grown {
+      spot = Point.of(route.spot_at(now))
+      found = unmatched.find_where(
+        ((at, color)) => at.distance_to(spot) < 0.008 and color.contains(route.family.name)
+      )
+      if found is some(index) {
+        unmatched.swap_remove(index)
+      } else {
+        expect max(in_frame(tab, spot).x.abs(), in_frame(tab, spot).y.abs()) > edge
+      }
+    }
+
+    expect unmatched == []
+    for i, pair in herd.pairs {
+      expect position(tab, calf_numbered(i)).distance_to(Point.of(pair.calf_spot_at(now))) < 0.008
+      expect paint(tab, calf_numbered(i)) == fraction(pair.paint_at(now))
+    }
+  }
+}
+
+test "up close on a phone, Sleet is over 20 pixels long" with test_tabs {
+  tab = open_tab("/")
+  tab.resize(390, 800)
+  follow_sleet(tab)
+  set_minutes(tab, 180)
+  tab.click("Look closer")
+
+  // Its box is turned with it, so this goes by its outline and the picture's size.
+  steps = points(attribute(tab, ".trails .calf", "d"))
+  var at = steps[1], depths = List<F64>()
+  for i in 3..steps.size by 2 {
+    at += steps[i]
+    depths.push(at.y)
+  }
+
+  meters = ((depths.max() else 0.0) - (depths.min() else 0.0)) / 10.0
+  expect meters / meters_across(tab) * tab.bounding_box(picture).width > 20.0
 }

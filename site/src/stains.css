@@ -4,6 +4,7 @@
 stop { stop-color: var(--storm); }
 
 .veil { fill: var(--snow); fill-opacity: 0.62; animation: settle 300ms; }
+:global(.close) .veil { fill-opacity: 0.3; }
 
 @keyframes settle {
   from { fill-opacity: 0; }

@@ -1,16 +1,20 @@
 // The paths of a calf and its mother through the day.
 import ./animal { Animal }
-import ./day { Tick, dusk, minute }
+import ./day { Tick, dawn, dusk, minute }
 import ./ground { Pen, pen_at }
 import ./pair { Pair }
 import ./point { Point }
-import ./reindeer { Calf, dab }
+import ./reindeer { Calf, close_placement, dab }
+import ./shapes
+import ./span { Span }
 
 // A path has a point at each multiple of this many ticks.
 const stride = 400
+const close_stride = 80
 
 // The latest stretch is drawn boldest.
-const fresh_strides: Int = 20 * minute / stride
+const fresh_time = 20 * minute
+const fresh_strides: Int = fresh_time / stride
 
 pub view Trails(pair: Pair, now: Tick) {
   live pen = pen_at(pair.mother.family, now)
@@ -39,6 +43,33 @@ view Trail(animal: Animal, now: Tick, pen: Pen) {
   <path class="ahead" d="M{@here} {@points[@passed..@end].join(" ")}"/>
   <path class="behind" d="M{@points[..@passed].join(" ")} {@here}"/>
   <path class="fresh" d="M{@points[max(0, @passed - fresh_strides)..@passed].join(" ")} {@here}"/>
+}
+
+// Up close, each path is only its latest stretch. The rings go under both animals, and the mother's
+// outline goes over her calf, so that neither is hidden where they cross.
+pub view CloseTrails(pair: Pair, now: Tick) {
+  live span = Span.of(pair, now)
+  live placed = close_placement(:grown(pair.mother), now)
+
+  <g class="trails {pair.mother.family.name}">
+    <Halo at={@span.mother} radius={17.0}/>
+    <Halo at={@span.calf} radius={10.0}/>
+    <g class="of-mother"><path class="fresh" d={fresh_path(:grown(pair.mother), now)}/></g>
+    <g class="of-calf"><path class="fresh" d={fresh_path(:calf(pair), now)}/></g>
+    <path class="mother wet" d={shapes.close_reindeer} transform={@placed}/>
+    <Calf pair={pair} now={now} is_close={true}/>
+    <path class="her-outline" d={shapes.close_reindeer} transform={@placed}/>
+  </g>
+}
+
+fn fresh_path(animal: Animal, now: Tick) -> Text {
+  start = max(now - fresh_time, dawn)
+  between = List.filled_by(now / close_stride - start / close_stride, step => {
+    (start / close_stride + 1 + step) * close_stride
+  })
+
+  ticks = [start] + between + [now]
+  "M{ticks.map(tick => Point.of(animal.spot_at(tick)).fine_coordinates()).join(" ")}"
 }
 
 pub view Halo(at: Point, radius: F64) {

@@ -1,8 +1,8 @@
 import test_tabs { BrowserTab, css, open_tab }
 import ./herd
 import ./reading {
-  attribute, calf_numbered, is_inside, picture, points, position, position_in_frame, set_minutes,
-  time_shown,
+  attribute, calf_numbered, follow_sleet, is_inside, numbers, picture, points, position,
+  position_in_frame, set_minutes, time_shown,
 }
 
 with test_tabs
@@ -125,4 +125,45 @@ test "the calf under the mouse is ringed, until one of them moves away" {
   expect tab.count(css(".halo")) == 1
   tab.hover("Play")
   expect tab.count(css(".halo")) == 0
+}
+
+test "up close, each path is just its last 20 minutes, or as much as there's been since dawn" {
+  tab = open_tab("/")
+  follow_sleet(tab)
+  tab.click("Look closer")
+  sleet = herd.pairs[41]
+  for minutes in [0, 7, 20, 141, 260, 360] {
+    set_minutes(tab, minutes)
+    expect tab.count(css(".of-calf path, .of-mother path")) == 2
+    for (trail, animal) in [
+      (".of-calf", Animal.calf(sleet)),
+      (".of-mother", :grown(sleet.mother)),
+    ] {
+      drawn = points(attribute(tab, "{trail} .fresh", "d"))
+      (start, end) = (max(minutes - 20, 0) * minute, minutes * minute)
+      expect drawn[0].distance_to(Point.of(animal.spot_at(start))) < 0.01
+      expect drawn[drawn.size - 1].distance_to(Point.of(animal.spot_at(end))) < 0.01
+
+      way = List.filled_by(
+        (end - start) / 40 + 1,
+        step => Point.of(animal.spot_at(start + 40 * step)),
+      )
+      expect drawn.all(point => way.any(other => other.distance_to(point) < 0.01))
+      expect way.all(point => drawn.any(other => other.distance_to(point) < 5.0))
+    }
+  }
+}
+
+// What the styles make of this is seen by test/close_up.py.
+test "up close, paths and rings are thinned by as much as the view is enlarged" {
+  tab = open_tab("/")
+  follow_sleet(tab)
+  set_minutes(tab, each(0, 55, 360))
+  widths = ["Look closer", "See it all"].map(button => {
+    tab.click(button)
+    numbers(attribute(tab, ".ground", "transform"))[0]
+      * numbers(attribute(tab, ".ground > :last-child", "style"))[0]
+  })
+
+  expect widths[0].is_near(widths[1], 1e-6)
 }
