@@ -6,6 +6,7 @@ import ./following
 import ./herd
 import ./point { Point }
 import ./reel { speed_flicked, ticks_stirred }
+import ./reindeer
 import ./winding
 
 // A calf is a speck, so a touch within this many pixels of one counts.
@@ -77,7 +78,12 @@ fn Fingertip.of(event: PointerEvent) -> Fingertip {
 
 fn Fingertip.calf_under(self, now: Tick) -> Int? {
   lens = following.camera_now
-  herd.calf_near(lens.ground_under(@at), @reach / lens.zoom, now)
+  (point, reach) = (lens.ground_under(@at), @reach / lens.zoom)
+  if following.is_close and following.followed_calf is some(followed) {
+    return reindeer.calf_drawn_at(point, reach, now, lens, followed)
+  }
+
+  herd.calf_near(point, reach, now)
 }
 
 // How far the day is wound by a stroke of so many pixels, which ends at the event.

@@ -90,6 +90,22 @@ pub fn close_placement(animal: Animal, now: Tick) -> Text {
   "translate({at.fine_coordinates()}) rotate({heading(animal, now).to_fixed(1)})"
 }
 
+// Up close a calf is larger than a fingertip, so a touch goes by its body and not by its middle.
+// This gives the calf that's drawn uppermost at the point, or else the nearest that's within reach.
+pub fn calf_drawn_at(point: Point, reach: F64, now: Tick, lens: Camera, followed: Int) -> Int? {
+  distances = herd.pairs.map(pair => {
+    at = Point.of(pair.calf_spot_at(now))
+    if not lens.sees(at, shapes.calf_radius) { return F64.infinity() }
+    bearing = (point - at).degrees() - heading(:calf(pair), now)
+    shapes.distance_from_calf(Point.toward(bearing) * point.distance_to(at))
+  })
+
+  if distances[followed] <= 0.0 { return followed }
+  if distances.find_last_where(distance => distance <= 0.0) is some(uppermost) { return uppermost }
+  nearest = try distances.min()
+  if nearest <= reach { distances.find(nearest) } else { none }
+}
+
 pub fn dab(route: Route, now: Tick) -> Text {
   shapes.reindeer(Point.of(route.spot_at(now)), heading(:grown(route), now))
 }

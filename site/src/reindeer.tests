@@ -162,3 +162,34 @@ test "up close on a phone, Sleet is over 20 pixels long" with test_tabs {
   meters = ((depths.max() else 0.0) - (depths.min() else 0.0)) / 10.0
   expect meters / meters_across(tab) * tab.bounding_box(picture).width > 20.0
 }
+
+test "where two calves overlap up close, a touch picks the one that's drawn on top" {
+  var overlaps = 0
+  for minutes in 0..=360 by 2 {
+    now = minutes * minute
+    spots = herd.pairs.map(pair => Point.of(pair.calf_spot_at(now)))
+    for under, at in spots {
+      crowd = List.filled_by(60, i => Int(i)).filter(i => spots[i].distance_to(at) < 8.0)
+      [first, over] = crowd else continue
+      if first != under or spots[over].distance_to(at) > 2.0 { continue }
+
+      // The touch is on the very middle of the lower calf, which is only on top while it's
+      // followed.
+      lens = Camera { middle: at, zoom: 5.0 }
+      stranger = spots.find_where(spot => spot.distance_to(at) > 20.0) else panic("all in a heap")
+      expect calf_drawn_at(at, 4.0, now, lens, stranger) == over
+      expect calf_drawn_at(at, 4.0, now, lens, under) == under
+      overlaps += 1
+    }
+  }
+
+  expect overlaps > 5
+}
+
+test "up close, a calf that's out of the picture can't be touched" {
+  at = Point.of(herd.pairs[0].calf_spot_at(dusk))
+  for (beyond, is_picked) in [(3.0, true), (6.0, false)] {
+    lens = Camera { middle: at + Point { x: 100.0 + beyond }, zoom: 5.0 }
+    expect (calf_drawn_at(at + Point { x: beyond }, 8.0, dusk, lens, 59) == 0) == is_picked
+  }
+}

@@ -10,6 +10,12 @@ pub const close_calf: Text = mirrored([
   (1.8, -1.1), (1.7, 0.9), (2.2, 2.9), (1.5, 4.4), (0.4, 4.4), (0.3, 5.1),
 ])
 
+// About how far a point is from the outline of a calf that stands at the origin and faces the top.
+// It's negative inside.
+pub fn distance_from_calf(point: Point) -> F64 {
+  point.distance_to(Point { y: point.y.clamp(-3.5, 3.0) }) - 2.1
+}
+
 pub const close_reindeer: Text = mirrored([
   (0.8, -14.1), (1.1, -12.2), (1.6, -10.2), (1.4, -8.9), (3.7, -8.2), (3.0, -7.3), (1.3, -7.9),
   (1.8, -5.8), (3.6, -3.6), (3.1, 0.6), (4.0, 5.4), (3.0, 8.8), (0.8, 8.8), (0.5, 10.0),
@@ -17,7 +23,8 @@ pub const close_reindeer: Text = mirrored([
   + antler_outline(1.0)
   + antler_outline(-1.0)
 
-// No part of a grown animal is further than this from where it stands.
+// No part of an animal is further than this from where it stands.
+pub const calf_radius = 5.6
 pub const reindeer_radius = 16.0
 
 // An antler is one sweeping beam, with three tines in front.
