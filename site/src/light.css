@@ -18,3 +18,4 @@
 }
 
 .of-herd { stroke-width: 8; stroke-opacity: 0.13; }
+:global(.close) .of-herd { stroke-opacity: 0.07; }

@@ -17,9 +17,6 @@ svg {
   -webkit-tap-highlight-color: transparent;
 }
 
-/* Up close the ground runs on past the frame, and is cut off there to keep it from the words. */
-svg.close { overflow: hidden; }
-
 svg.over-calf { cursor: pointer; }
 svg.held { cursor: grabbing; }
 

@@ -15,6 +15,7 @@ import ./reindeer { Calves, CloseHerd, Herd }
 import ./stains { Petals, Storm, Veil }
 import ./sun { Sun }
 import ./trails { CloseTrails, Halo, Trails }
+import ./watercolor { Sheet, Watercolor }
 import ./weather { Weather }
 import ./winding
 import ./woods { Woods }
@@ -38,7 +39,10 @@ pub view Picture() {
       on.pointercancel={hand.cancel(event)}
       on.lostpointercapture={hand.cancel(event)}
     >
-      <Ground now={winding.now} tally={winding.tally} sun={winding.sun_now}/>
+      if following.is_close { <Sheet/> }
+      <g clip-path={if following.is_close { "url(#sheet)" } else { "none" }}>
+        <Ground now={winding.now} tally={winding.tally} sun={winding.sun_now}/>
+      </g>
       if not following.is_close {
         <Glow sun={winding.sun_now}/>
         for family in Family.all { <PenName family={family} now={winding.now}/> }
@@ -58,7 +62,12 @@ view Ground(now: Tick, tally: Tally, sun: Sun) {
     <Woods sun={sun} horizon={1.2 * reach / camera.zoom_at(now)}/>
     <Petals now={now} tally={tally}/>
     <Shadows now={now} sun={sun}/>
-    if following.is_close { <CloseHerd now={now} lens={@lens}/> } else { <Herd now={now}/> }
+    if following.is_close {
+      <Watercolor now={now}/>
+      <CloseHerd now={now} lens={@lens}/>
+    } else {
+      <Herd now={now}/>
+    }
     <Storm tally={tally}/>
     <Weather now={now}/>
     if hand.hovered_calf is some(calf) {

@@ -88,6 +88,18 @@ pub fn corners(dab: Str) -> List<Point> {
   found
 }
 
+// The points at which the curves of a rounded outline join.
+pub fn curve_ends(outline: Str) -> List<Point> {
+  steps = points(outline)
+  var found = List<Point>(), at = steps[0] + steps[1]
+  for i in 3..steps.size by 2 {
+    at += steps[i]
+    found.push(at)
+  }
+
+  found
+}
+
 // The figures beside the corral, each pen, and the whole herd.
 pub fn counts_shown(tab: BrowserTab) -> List<Int> {
   tab.texts(css("dl dd")).filter_map(text => text.to_int())

@@ -20,10 +20,10 @@
 /* Paint gathers at the edge of a dab as it dries. */
 .likenesses path {
   fill: var(--pigment);
-  fill-opacity: 0.3;
-  stroke: var(--pigment);
-  stroke-width: 0.16;
-  stroke-opacity: 0.55;
+  fill-opacity: 0.36;
+  stroke: color-mix(in srgb, var(--pigment) 80%, var(--ink));
+  stroke-width: 0.18;
+  stroke-opacity: 0.6;
 }
 
 :global(.close) .calf { stroke-width: 0.22; }

@@ -20,10 +20,10 @@ const wash_time = 4_400
 
 // A shape for each animal would be too many for the browser to move, so the herd is painted in
 // coats, each of one color. The families take turns, so that no color ends up on top.
-data Coat { family: Family, routes: List<Route> }
+pub data Coat { family: Family, routes: List<Route> }
 
 const coats_per_family = 6
-const coats: List<Coat> = List.filled_by(coats_per_family * Family.all.size, Coat.numbered)
+pub const coats: List<Coat> = List.filled_by(coats_per_family * Family.all.size, Coat.numbered)
 
 fn Coat.numbered(number: Size) -> Coat {
   family = Family.all[number % Family.all.size]
@@ -126,7 +126,7 @@ fn wash(route: Route, now: Tick) -> Text {
 }
 
 // The herd was already circling when the day began, so a track runs on back before dawn.
-fn track(route: Route, time: Int) -> Spot {
+pub fn track(route: Route, time: Int) -> Spot {
   if time >= dawn { return route.spot_at(time) }
   first = route.spot_at(dawn)
   Spot { ..first, bearing: first.bearing + time * full_turn / route.lap_time }

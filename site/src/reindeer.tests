@@ -1,8 +1,8 @@
 import test_tabs { css, open_tab }
 import ./day { minute }
 import ./reading {
-  attribute, calf_numbered, corners, dabs, follow_sleet, in_frame, is_inside, meters_across, paint,
-  picture, points, position, set_minutes,
+  attribute, calf_numbered, corners, curve_ends, dabs, follow_sleet, in_frame, is_inside,
+  meters_across, paint, picture, points, position, set_minutes,
 }
 
 test "an animal's nose points the way that it's going, and its wash trails behind it" {
@@ -152,13 +152,7 @@ test "up close on a phone, Sleet is over 20 pixels long" with test_tabs {
   tab.click("Look closer")
 
   // Its box is turned with it, so this goes by its outline and the picture's size.
-  steps = points(attribute(tab, ".trails .calf", "d"))
-  var at = steps[1], depths = List<F64>()
-  for i in 3..steps.size by 2 {
-    at += steps[i]
-    depths.push(at.y)
-  }
-
+  depths = curve_ends(attribute(tab, ".trails .calf", "d")).map(point => point.y)
   meters = ((depths.max() else 0.0) - (depths.min() else 0.0)) / 10.0
   expect meters / meters_across(tab) * tab.bounding_box(picture).width > 20.0
 }

@@ -1,0 +1,43 @@
+import test_tabs { css, open_tab }
+import ./day { minute }
+import ./herd
+import ./reading { attribute, curve_ends, follow_sleet, is_inside, numbers, points, set_minutes }
+
+test "a blot comes from nothing and dries to nothing, without a step" {
+  expect wetness(0) == 0.0 and wetness(blot_life) == 0.0 and wetness(blot_life / 7) == 1.0
+  for age in 0..blot_life { expect wetness(age).is_near(wetness(age + 1), 0.005) }
+}
+
+test "a blot covers a spot on its animal's track, and is only a few meters across" {
+  time = each(-5_000, 100_000, 350_000)
+  for route in herd.grown {
+    (spot, edge) = (Point.of(track(route, time)), curve_ends(blot(route, time)))
+    expect is_inside(spot, edge) and edge.all(point => point.distance_to(spot) < 33.0)
+  }
+}
+
+test "up close, blots take the ribbons' place, and stay where they're laid as they dry"
+    with test_tabs {
+  tab = open_tab("/")
+  follow_sleet(tab)
+  expect tab.count(css(".washes")) == 1 and tab.count(css(".blots")) == 0
+  tab.click("Look closer")
+  expect tab.count(css(".washes")) == 0
+
+  // At 11:50 the first layer's blots are two minutes old.
+  looks = [170, 172].map(minutes => {
+    set_minutes(tab, minutes)
+    first = ".blots path:first-child"
+    (attribute(tab, first, "d"), numbers(attribute(tab, first, "fill-opacity"))[0])
+  })
+
+  expect looks[0].0 == looks[1].0 and looks[0].1 > looks[1].1 > 0.0
+  expect points(looks[0].0)[0].distance_to(Point.of(coats[0].routes[0].spot_at(168 * minute - lag)))
+    < 0.08
+}
+
+// The pair stands 8 m inside a square that's at most 58 m wide, so this leaves it over 7 m.
+test "the sheet is torn off inside the frame, and takes under 1.7% of its width from any side" {
+  edge = curve_ends(sheet_outline)
+  expect edge.all(point => 483.0 < max(point.x.abs(), point.y.abs()) < 500.0)
+}
