@@ -1,5 +1,6 @@
 // The corral from high above. No layer remembers an earlier frame.
 import ./animal { Tally }
+import ./breath { HerdBreath }
 import ./camera { reach }
 import ./day { Tick, minute }
 import ./family { Family }
@@ -70,6 +71,7 @@ view Ground(now: Tick, tally: Tally, sun: Sun) {
     }
     <Storm tally={tally}/>
     <Weather now={now}/>
+    if following.is_close { <HerdBreath now={now} lens={@lens}/> }
     if hand.hovered_calf is some(calf) {
       <g style.--thinning={@thinning}>
         <Halo at={Point.of(herd.pairs[calf].calf_spot_at(now))} radius={10.0}/>

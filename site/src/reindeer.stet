@@ -110,7 +110,7 @@ pub fn dab(route: Route, now: Tick) -> Text {
   shapes.reindeer(Point.of(route.spot_at(now)), heading(:grown(route), now))
 }
 
-fn heading(animal: Animal, now: Tick) -> F64 {
+pub fn heading(animal: Animal, now: Tick) -> F64 {
   behind = Point.of(animal.spot_at(max(now - glance, dawn)))
   ahead = Point.of(animal.spot_at(min(now + glance, dusk)))
   (ahead - behind).degrees()

@@ -1,5 +1,6 @@
 // The paths of a calf and its mother through the day.
 import ./animal { Animal }
+import ./breath { PairBreath }
 import ./day { Tick, dawn, dusk, minute }
 import ./ground { Pen, pen_at }
 import ./pair { Pair }
@@ -56,6 +57,7 @@ pub view CloseTrails(pair: Pair, now: Tick) {
     <Halo at={@span.calf} radius={10.0}/>
     <g class="of-mother"><path class="fresh" d={fresh_path(:grown(pair.mother), now)}/></g>
     <g class="of-calf"><path class="fresh" d={fresh_path(:calf(pair), now)}/></g>
+    <PairBreath pair={pair} now={now}/>
     <path class="mother wet" d={shapes.close_reindeer} transform={@placed}/>
     <Calf pair={pair} now={now} is_close={true}/>
     <path class="her-outline" d={shapes.close_reindeer} transform={@placed}/>

@@ -2,4 +2,4 @@
 .blots path { fill: var(--pigment); stroke: var(--pigment); stroke-width: 0.18; }
 
 /* The snow is in shade, so that white calves and breath show against it. */
-.sheet { fill: var(--shade); fill-opacity: 0.08; stroke: var(--shade); stroke-opacity: 0.15; }
+.sheet { fill: var(--shade); fill-opacity: 0.13; stroke: var(--shade); stroke-opacity: 0.15; }
