@@ -35,5 +35,5 @@ input { width: 100%; }
   section { gap: 0.3rem; max-width: 19rem; padding-bottom: var(--edge); }
 
   .time { font-size: 2.2rem; }
-  .row { grid-template-columns: minmax(0, 6rem) minmax(6.8rem, 8rem); }
+  .row { grid-template-columns: 3fr 4fr; }
 }

@@ -1,10 +1,11 @@
-// A page test can't see pixels, so this takes pictures for test/colors.py to look at.
-import test_tabs { BoundingBox, open_tab }
+// A page test can't see pixels, so this takes pictures for the scripts in test/ to look at.
+import test_tabs { BoundingBox, open_tab, wait }
 import ./camera
 import ./day { minute }
 import ./herd
 import ./point { Point }
-import ./reading { attribute, numbers, picture, set_minutes }
+import ./reading { attribute, in_frame, numbers, picture, set_minutes }
+import ./reindeer
 import ./share { fraction }
 
 with test_tabs
@@ -42,6 +43,39 @@ fn photograph(minutes: Int) -> Text {
   }
 
   in_view.join(";")
+}
+
+// Saves close-CALF-MINUTES.png, up close on that calf, for test/close_up.py. It returns the frame's
+// edges, how wide a unit of the wide view is, and the pixels of some things to look for.
+fn photograph_closely(calf: Int, minutes: Int) -> Text {
+  tab = open_tab("/")
+  tab.resize(1100, 640, pixel_ratio: pixel_ratio)
+  set_minutes(tab, 0)
+  tab.click("Follow a calf")
+  for _ in 0..calf { tab.click("Another calf") }
+  set_minutes(tab, minutes)
+  tab.click("Look closer")
+  wait(1s)
+  tab.screenshot("close-{calf}-{minutes}")
+
+  (pair, now, frame) = (herd.pairs[calf], minutes * minute, tab.bounding_box(picture))
+  here = Point.of(pair.calf_spot_at(now))
+  beside = Point.toward(reindeer.heading(:calf(pair), now) + 90.0)
+  mother = Point.of(pair.mother.spot_at(now))
+  her_nose = Point.toward(reindeer.heading(:grown(pair.mother), now))
+  spots = [
+    here,
+    here + beside * 4.0,
+    mother - her_nose * 6.5,
+    mother + her_nose * 23.0,
+    mother,
+    mother + Point.toward((mother - here).degrees()) * 17.0,
+  ] + [2_000, 2_100].map(ago => Point.of(pair.calf_spot_at(now - ago)))
+
+  edges = [frame.x, frame.x + frame.width].map(x => x * pixel_ratio)
+  wide_unit = camera.zoom_at(now) * frame.width / (2.0 * camera.reach) * pixel_ratio
+  "{edges[0]} {edges[1]} {wide_unit} "
+    + spots.map(spot => pixel(in_frame(tab, spot), frame).coordinates()).join(" ")
 }
 
 fn pixel(point: Point, frame: BoundingBox) -> Point {

@@ -15,7 +15,8 @@
 }
 
 :global(.close) .halo { fill-opacity: 0.35; }
-.wet { fill-opacity: 0.8; }
+.wet { fill-opacity: 0.68; }
+.rim { fill: none; stroke: white; stroke-width: 1.3; }
 
 .her-outline {
   fill: none;

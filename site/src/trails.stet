@@ -46,8 +46,8 @@ view Trail(animal: Animal, now: Tick, pen: Pen) {
   <path class="fresh" d="M{@points[max(0, @passed - fresh_strides)..@passed].join(" ")} {@here}"/>
 }
 
-// Up close, each path is only its latest stretch. The rings go under both animals, and the mother's
-// outline goes over her calf, so that neither is hidden where they cross.
+// Up close, each path is only its latest stretch. So that neither animal is hidden where they
+// cross, the rings go under both, the calf has a white rim, and its mother's outline goes over it.
 pub view CloseTrails(pair: Pair, now: Tick) {
   live span = Span.of(pair, now)
   live placed = close_placement(:grown(pair.mother), now)
@@ -59,6 +59,7 @@ pub view CloseTrails(pair: Pair, now: Tick) {
     <g class="of-calf"><path class="fresh" d={fresh_path(:calf(pair), now)}/></g>
     <PairBreath pair={pair} now={now}/>
     <path class="mother wet" d={shapes.close_reindeer} transform={@placed}/>
+    <path class="rim" d={shapes.close_calf} transform={close_placement(:calf(pair), now)}/>
     <Calf pair={pair} now={now} is_close={true}/>
     <path class="her-outline" d={shapes.close_reindeer} transform={@placed}/>
   </g>
