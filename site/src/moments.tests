@@ -3,7 +3,7 @@ import test_tabs { BrowserTab, css, open_tab, wait }
 import ./day { Tick, minute }
 import ./herd
 import ./point { Point }
-import ./reading { attribute, dabs, numbers, picture, set_minutes }
+import ./reading { attribute, dabs, follow_sleet, numbers, picture, set_minutes }
 
 with test_tabs
 
@@ -34,20 +34,33 @@ fn set_tick(tab: BrowserTab, tick: Tick) {
 const moving_parts = [
   (".daylight", "style"),
   (".ground", "transform"),
-  (".sun", "cx"),
   (".of-herd", "d"),
   (".storm", "fill-opacity"),
   (".petal.lingon", "fill-opacity"),
   (".tarn .cloth", "d"),
-  (".washes path:first-child", "d"),
   (".snowfall", "d"),
   (".breath circle:first-child", "r"),
   (".calves .calf:last-child", "transform"),
   (".calves .calf:last-child", "style"),
 ]
 
+const wide_parts = [(".sun", "cx"), (".washes path:first-child", "d")]
+
+const close_parts = [
+  (".ground > :last-child", "style"),
+  (".blots path:first-child", "d"),
+  (".blots path:last-child", "fill-opacity"),
+  (".likenesses path:first-child", "transform"),
+  (".likenesses path:last-child", "transform"),
+  (".trails .plume:nth-of-type(3) circle:first-child", "cx"),
+  (".trails .plume:nth-of-type(4) circle:first-child", "r"),
+]
+
+fn is_close(tab: BrowserTab) -> Bool { tab.count(css(".close")) == 1 }
+
 fn drawing(tab: BrowserTab) -> (Text, List<(Point, Text)>, List<Text>) {
-  (tab.screen(), dabs(tab), moving_parts.map(((selector, name)) => attribute(tab, selector, name)))
+  parts = moving_parts[..] + if is_close(tab) { close_parts[..] } else { wide_parts[..] }
+  (tab.screen(), dabs(tab), parts.map(((selector, name)) => attribute(tab, selector, name)))
 }
 
 test "a moment looks the same whether it's reached from dawn or from dusk" {
@@ -104,30 +117,41 @@ fn drag(tab: BrowserTab, degrees_a_move: F64) {
   }
 }
 
-fn open_following(is_following: Bool) -> BrowserTab {
+type Watching = the_herd | a_calf | up_close
+
+fn open_watching(watching: Watching) -> BrowserTab {
   tab = open_tab("/")
   tab.set_frame_rate(5)
   set_minutes(tab, 190)
-  if is_following { tab.click("Follow a calf") }
+  if watching is not :the_herd { tab.click("Follow a calf") }
+  if watching is :up_close { tab.click("Look closer") }
   wait(1s)
   tab
 }
 
 // Looks at the page as it passes through a moment this way, and then at a new page that's been set
 // to the same tick and left to rest.
-fn Way.compare(self, is_following: Bool, look: fn(BrowserTab, Str)) {
-  moving = open_following(is_following)
+fn Way.compare(self, watching: Watching, look: fn(BrowserTab, Str)) {
+  moving = open_watching(watching)
   @travel(moving)
   tick = tick_shown(moving)
   expect (tick > @start * minute) == @is_forward and (tick - 230 * minute).abs() < 15 * minute
   look(moving, "moving")
   moving.close()
 
-  resting = open_following(is_following)
+  resting = open_watching(watching)
   set_tick(resting, tick)
   wait(10s)
   look(resting, "resting")
 }
+
+const braid_parts = [
+  (".her-strand", "d"),
+  (".its-strand", "d"),
+  (".present line", "x1"),
+  (".her-bead", "cy"),
+  (".its-bead", "style"),
+]
 
 // The buttons are left out, since Play says Pause while it plays.
 fn words_and_trails(tab: BrowserTab) -> List<Text> {
@@ -135,12 +159,14 @@ fn words_and_trails(tab: BrowserTab) -> List<Text> {
   if tab.count(css(".trails")) == 0 { return found }
   for animal in [".of-calf", ".of-mother"] {
     for stretch in [".ahead", ".behind", ".fresh"] {
+      if is_close(tab) and stretch != ".fresh" { continue }
       found.push(attribute(tab, "{animal} {stretch}", "d"))
     }
   }
 
-  found.push(attribute(tab, ".trails .mother", "d"))
+  found.push(attribute(tab, ".trails .mother", if is_close(tab) { "transform" } else { "d" }))
   for name in ["transform", "style"] { found.push(attribute(tab, ".trails .calf", name)) }
+  for (selector, name) in braid_parts { found.push(attribute(tab, selector, name)) }
 
   found
 }
@@ -148,7 +174,7 @@ fn words_and_trails(tab: BrowserTab) -> List<Text> {
 test "a moment looks the same in the midst of a stir, a flick, Play or Wind back as it does at rest" {
   set_time_limit(120s)
   var looks = List<(List<Text>, List<(Point, Text)>, List<Text>)>()
-  each(Way.all).compare(each(false, true), (tab, _) => {
+  each(Way.all).compare(each(Watching.all), (tab, _) => {
     (_, animals, layers) = drawing(tab)
     looks.push((words_and_trails(tab), animals, layers))
   })
@@ -156,14 +182,38 @@ test "a moment looks the same in the midst of a stir, a flick, Play or Wind back
   expect looks[0] == looks[1]
 }
 
-// A page test can't see pixels, so this takes both pictures for test/either_way.py to compare. A
-// calf is followed, so that every layer is drawn. It returns the left and right edges of the frame.
-fn Way.photograph(self) -> Text {
+test "up close, noon looks the same from dawn, from dusk, after a stir and at the first look" {
+  set_time_limit(120s)
+  tab = open_tab("/")
+  follow_sleet(tab)
+  set_minutes(tab, 180)
+  tab.click("Look closer")
+  at_first = (words_and_trails(tab), drawing(tab))
+
+  for key in ["home", "end"] {
+    tab.press(key)
+    expect drawing(tab) != at_first.1
+    set_minutes(tab, 180)
+    expect (words_and_trails(tab), drawing(tab)) == at_first
+  }
+
+  point_toward(tab, 0.0)
+  tab.pointer_down()
+  for degrees in [120.0, 240.0, 360.0, 240.0, 120.0, 0.0] { point_toward(tab, degrees) }
+  wait(1s)
+  tab.pointer_up()
+  expect (words_and_trails(tab), drawing(tab)) == at_first
+}
+
+// A page test can't see pixels, so this takes both pictures for the scripts in test/ to compare. It
+// returns the left, top, right and bottom edges of the frame, and then of the braid.
+fn Way.photograph(self, watching: Watching) -> Text {
   var edges = ""
-  @compare(true, (tab, state) => {
-    tab.screenshot("{@name}-{state}")
-    frame = tab.bounding_box(picture)
-    edges = "{frame.x} {frame.x + frame.width}"
+  @compare(watching, (tab, state) => {
+    tab.screenshot("{watching.name}-{@name}-{state}")
+    edges = tab.bounding_boxes(css(".picture, .braid"))
+      .map(box => "{box.x} {box.y} {box.x + box.width} {box.y + box.height}")
+      .join(";")
   })
 
   edges
