@@ -16,10 +16,28 @@ pub data Camera { middle: Point, zoom: F64 }
 pub fn Camera.wide(now: Tick) -> Camera { Camera { middle: Point {}, zoom: zoom_at(now) } }
 
 pub fn Camera.close_on(span: Span) -> Camera {
+  claim if span.is_on_the_map() {
+    result.keeps_well_inside(span.calf) and result.keeps_well_inside(span.mother)
+  }
+
+  claim if span.is_on_the_map() { (result.width() - span.length() - 160.0).abs() <= 1e-6 }
+  claim if span.is_on_the_map() {
+    ((span.calf.x - result.middle.x) + (span.mother.x - result.middle.x)).abs() <= 1e-6
+      and ((span.calf.y - result.middle.y) + (span.mother.y - result.middle.y)).abs() <= 1e-6
+  }
+
   Camera {
     middle: (span.calf + span.mother) / 2.0,
     zoom: 2.0 * reach / (span.length() + elbow_room),
   }
+}
+
+spec fn Camera.width(self) -> F64 { 2.0 * reach / @zoom }
+
+// The point is at least 7 m inside every edge of the square.
+spec fn Camera.keeps_well_inside(self, point: Point) -> Bool {
+  (point.x - @middle.x).abs() + 70.0 <= reach / @zoom
+    and (point.y - @middle.y).abs() + 70.0 <= reach / @zoom
 }
 
 // The point on the ground that's drawn at this point of the frame.

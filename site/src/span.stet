@@ -10,6 +10,12 @@ pub fn Span.of(pair: Pair, now: Tick) -> Span {
   Span { calf: Point.of(pair.calf_spot_at(now)), mother: Point.of(pair.mother.spot_at(now)) }
 }
 
+// Neither is more than 100 m across or down from the corral's middle.
+pub spec fn Span.is_on_the_map(self) -> Bool {
+  @calf.x.abs() <= 1_000.0 and @calf.y.abs() <= 1_000.0
+    and @mother.x.abs() <= 1_000.0 and @mother.y.abs() <= 1_000.0
+}
+
 pub fn Span.length(self) -> F64 { @calf.distance_to(@mother) }
 
 // This rounds down, so it's under a whole number of millimeters just when the length is.

@@ -36,11 +36,22 @@ pub fn of_calves(pairs: [Pair], now: Tick) -> Text {
 }
 
 pub fn of_distance(millimeters: Size) -> Text {
+  claim if millimeters < 1_500 { result == "Side by side" }
+  claim every meters: Size {
+    if millimeters >= 1_500 and 1_000 * meters - 500 <= millimeters < 1_000 * meters + 500 {
+      result == "{meters} m apart"
+    }
+  }
+
   if millimeters < 1_500 { return "Side by side" }
   "{(millimeters + 500) / 1_000} m apart"
 }
 
 pub fn of_pair(pair: Pair, now: Tick) -> Text {
+  spec is_near = Span.of(pair, now).millimeters() < 3_000
+  claim result.starts_with("So close") == (now < pair.meets and is_near)
+  claim result.starts_with("Lost") == (now < pair.meets and not is_near)
+
   family = pair.mother.family.title
   if now < pair.meets and Span.of(pair, now).millimeters() < 3_000 {
     return "So close, but they haven't found each other yet."
