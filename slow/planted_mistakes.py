@@ -40,7 +40,8 @@ MISTAKES = [
      ("trails.stet", "dab(pair.mother, now)", "dab(pair.mother, 0)")),
     ("a followed calf is painted early",
      "stet test site/src/calf_panel.tests",
-     ("trails.stet", "<Calf pair={pair}", "<Calf pair={Pair { ..pair, meets: 1 }}")),
+     ("trails.stet", "<Calf pair={pair} now={now}/>",
+      "<Calf pair={Pair { ..pair, meets: 1 }} now={now}/>")),
     ("a trail is wrong between its ends",
      "stet test site/src/trails.tests --only been",
      ("trails.stet", "(step * stride)", "(step * stride / (if step < 200 { 2 } else { 1 }))")),
@@ -68,8 +69,8 @@ MISTAKES = [
       "reindeer(Point.of(Spot { ..route.spot_at(now), bearing: route.spot_at(now).bearing + 4_000 })")),
     ("calves are drawn to one side of their gates",
      "stet test site/src/fences.tests --only calf",
-     ("reindeer.stet", "Point.of(pair.calf_spot_at(now))",
-      "Point.of(pair.calf_spot_at(now)) + Point { x: 20.0 }")),
+     ("reindeer.stet", "translate({at.coordinates()})",
+      "translate({(at + Point { x: 20.0 }).coordinates()})")),
     ("the sun is lower while the day runs back",
      "stet prove site/src/scene.stet",
      ("scene.stet", "Sun.at(reel.now)",
@@ -98,6 +99,30 @@ MISTAKES = [
     ("a drag that jumps over the eye lurches",
      "stet test site/src/reel.tests",
      ("reel.stet", "if to_rim <= length {", "if to.length() <= eye_radius {")),
+    ("company: a distance is rounded down",
+     "stet prove site/src/story.stet",
+     ("story.stet", "(millimeters + 500)", "(millimeters + 499)")),
+    ("company: the braid runs a minute early",
+     "stet test site/src/braid.tests --only agree",
+     ("braid.stet", "pair, step * stride)", "pair, min(step * stride + minute, dusk))")),
+    ("company: the calf's strand is colored all day",
+     "test/close_up.py",
+     ("braid.css", "stop-color: var(--ink)", "stop-color: var(--pigment)")),
+    ("company: the close view is centered on the calf",
+     "stet test site/src/camera.tests",
+     ("camera.stet", "(span.calf + span.mother) / 2.0", "span.calf")),
+    ("company: lines are enlarged up close",
+     "test/close_up.py",
+     ("trails.css", "calc(1px * var(--thinning))", "1px")),
+    ("company: a painted calf is lost against its mother",
+     "test/close_up.py",
+     ("trails.css", "stroke: white", "stroke: none")),
+    ("company: the ground runs on behind the words",
+     "test/close_up.py",
+     ("picture.stet", '"url(#sheet)"', '"none"')),
+    ("company: the blots stay put while the herd is held",
+     "test/either_way_up_close.py",
+     ("picture.stet", "<Watercolor now={now}", "<Watercolor now={if hand.is_holding { 0 } else { now }}")),
 ]
 
 

@@ -9,9 +9,10 @@ from support.pictures import Picture, evaluate
 class CloseUp:
     def __init__(self, calf, minutes, answer):
         self.picture = Picture(f"close-{calf}-{minutes}")
-        self.left, self.right, self.wide_unit, *rest = map(float, answer.split())
+        self.left, self.wide_unit, *rest = map(float, answer.split())
         (self.calf, self.beside_calf, self.her_back, self.her_breath, self.mother, self.her_ring,
-         self.on_path, self.earlier_on_path) = map(complex, rest[::2], rest[1::2])
+         self.on_path, self.earlier_on_path, self.her_strand, self.its_strand,
+         ) = map(complex, rest[::2], rest[1::2])
 
     def color(self, at):
         return self.picture.color_at(at.real, at.imag)
@@ -42,14 +43,23 @@ ring = sleet.line_width(sleet.her_ring, sleet.her_ring - sleet.mother)
 
 # From the middle of the calf outward, there's its body, its dark outline and then its light rim.
 outward = ladle.brightness_along(ladle.calf, ladle.beside_calf)
-red, _, blue = ladle.color(ladle.her_back)
+
+
+def warmth(shot, at):
+    """How much redder than blue a pixel is. Cloudberry is warm, and Tarn and ink are cool."""
+    red, _, blue = shot.color(at)
+    return red - blue
+
 
 CHECKS = [
     (abs(path - 2.47 * sleet.wide_unit) < 1, f"Sleet's path is {path} pixels wide."),
     (abs(ring - sleet.wide_unit) < 1, f"Its mother's ring is {ring} pixels wide."),
     (min(sleet.color(sleet.her_breath)) > 225, "Her breath doesn't show."),
     (max(outward) - min(outward) > 120, "Ladle can't be told from its mother."),
-    (blue - red > 90, "Ladle's mother is hidden."),
+    (warmth(ladle, ladle.her_back) < -90, "Ladle's mother is hidden."),
+    (warmth(sleet, sleet.her_strand) > 150, "In the braid, its mother's strand isn't Cloudberry."),
+    (warmth(sleet, sleet.its_strand) < 0 and max(sleet.color(sleet.its_strand)) < 170,
+     "In the braid, Sleet's strand isn't plain ink at 9:55."),
     (ladle.left_margin() == sleet_lost.left_margin(), "The ground shows behind the words."),
 ]
 

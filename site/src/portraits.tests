@@ -1,5 +1,5 @@
 // A page test can't see pixels, so this takes pictures for the scripts in test/ to look at.
-import test_tabs { BoundingBox, open_tab, wait }
+import test_tabs { BoundingBox, css, open_tab, wait }
 import ./camera
 import ./day { minute }
 import ./herd
@@ -7,6 +7,7 @@ import ./point { Point }
 import ./reading { attribute, in_frame, numbers, picture, set_minutes }
 import ./reindeer
 import ./share { fraction }
+import ./span { Span }
 
 with test_tabs
 
@@ -46,7 +47,7 @@ fn photograph(minutes: Int) -> Text {
 }
 
 // Saves close-CALF-MINUTES.png, up close on that calf, for test/close_up.py. It returns the frame's
-// edges, how wide a unit of the wide view is, and the pixels of some things to look for.
+// left edge, how wide a unit of the wide view is, and the pixels of some things to look for.
 fn photograph_closely(calf: Int, minutes: Int) -> Text {
   tab = open_tab("/")
   tab.resize(1100, 640, pixel_ratio: pixel_ratio)
@@ -72,10 +73,17 @@ fn photograph_closely(calf: Int, minutes: Int) -> Text {
     mother + Point.toward((mother - here).degrees()) * 17.0,
   ] + [2_000, 2_100].map(ago => Point.of(pair.calf_spot_at(now - ago)))
 
-  edges = [frame.x, frame.x + frame.width].map(x => x * pixel_ratio)
+  // The strip is 42 m tall, and the pair is at its widest near 9:55.
+  strip = tab.bounding_box(css(".braid > svg"))
+  gap = Span.of(pair, 55 * minute).length() / 420.0
+  strands = [0.5 - gap / 2.0, 0.5 + gap / 2.0].map(down => {
+    Point { x: strip.x + strip.width * 55.0 / 360.0, y: strip.y + strip.height * down }
+      * pixel_ratio
+  })
+
   wide_unit = camera.zoom_at(now) * frame.width / (2.0 * camera.reach) * pixel_ratio
-  "{edges[0]} {edges[1]} {wide_unit} "
-    + spots.map(spot => pixel(in_frame(tab, spot), frame).coordinates()).join(" ")
+  pixels = spots.map(spot => pixel(in_frame(tab, spot), frame)) + strands
+  "{frame.x * pixel_ratio} {wide_unit} {pixels.map(at => at.coordinates()).join(" ")}"
 }
 
 fn pixel(point: Point, frame: BoundingBox) -> Point {

@@ -12,8 +12,10 @@ pub fn Span.of(pair: Pair, now: Tick) -> Span {
 
 // Neither is more than 100 m across or down from the corral's middle.
 pub spec fn Span.is_on_the_map(self) -> Bool {
-  @calf.x.abs() <= 1_000.0 and @calf.y.abs() <= 1_000.0
-    and @mother.x.abs() <= 1_000.0 and @mother.y.abs() <= 1_000.0
+  @calf.x.abs() <= 1_000.0
+    and @calf.y.abs() <= 1_000.0
+    and @mother.x.abs() <= 1_000.0
+    and @mother.y.abs() <= 1_000.0
 }
 
 pub fn Span.length(self) -> F64 { @calf.distance_to(@mother) }
