@@ -29,11 +29,11 @@ point. Dabs overlap one another, and the faint wash behind one may brush over a 
 that gap: at each half hour, it finds all 450 animals drawn where the formulas put them, with the
 right family and amount of paint.
 
-The words, the gestures and the layout are only tested too, with three exceptions. It's proved that a
-stroke counts for just as much when it's retraced; that a run toward a moment, left to itself, never
-overshoots it or comes to rest anywhere else; and that every calf is said to have its color just when
-all are fully painted. It isn't proved that the page never panics: some indexes, ranges and sums are
-checked at run time.
+The words, the gestures and the layout are only tested too, but for the words about a pair's distance
+(below) and three more exceptions. It's proved that a stroke counts for just as much when it's
+retraced; that a run toward a moment, left to itself, never overshoots it or comes to rest anywhere
+else; and that every calf is said to have its color just when all are fully painted. It isn't proved
+that the page never panics: some indexes, ranges and sums are checked at run time.
 
 ### Any moment looks the same from either direction
 
@@ -42,10 +42,11 @@ checked at run time.
   chance, and that only the winding waits for frames.
 - **Only tested:** that the views are given that scene, and that they and the styles add no memory of
   their own. A moment is reached from both sides by the keys. Others are caught in the midst of a stir
-  and a flick each way, Play and Wind back, with a calf followed and without, and compared with a new
-  page at rest. With a calf followed, the whole picture is also compared by its pixels.
-- The opening hint, the buttons, and the marks on a calf that you point at or follow depend on you as
-  well.
+  and a flick each way, Play and Wind back, with no calf followed, with one, and up close, and
+  compared with a new page at rest. With a calf followed, the whole picture and the braid are also
+  compared by their pixels, and so they are up close for three of those six ways.
+- The opening hint, the buttons, how close the view is, and the marks on a calf that you point at or
+  follow depend on you as well.
 
 ### The corral and the pens add up to the whole herd
 
@@ -93,6 +94,10 @@ checked at run time.
   pairs, from 9:00 to 15:00. The calf's strand takes the family's color only as the calf does.
 - The distance is given to the nearest meter, halves up, or as "Side by side" under 1.5 m. Before they
   meet, a calf that's under 3 m from its mother is "So close", and otherwise "Lost in the whirl".
+- **Proved:** given the distance in millimeters, the words follow those two rules.
+- **Only tested:** measuring that distance, and all of the braid. For each of the 60 pairs, the gap and
+  the words are compared with the two drawn animals at four times of day. The marks, and when the
+  strand takes its color, are read back for one calf.
 
 ### Up close, the pair is always in the picture
 
@@ -101,11 +106,19 @@ checked at run time.
 - Each path is its last 20 minutes. Paths and rings are as thin as in the wide view, and neither animal
   nor its ring hides the other. Nothing on the ground passes behind the page's words.
 - Going on to another calf stays close. Letting go in any way returns to the wide view.
+- **Proved:** for any two spots within 100 m of the corral's middle, the square has that middle and
+  that width, and both spots are at least 7 m inside it.
+- **Only tested,** but at every tick for all 60 pairs: that they stand 7 m inside even the picture's
+  torn edge, and that in a tick the square moves, grows or shrinks by under 10 cm.
+- **Only tested:** the rest. Every pair is found drawn about the middle at three times of day. The
+  width of a path and a ring, the breath, a calf that's right over its mother, and the clear margin
+  behind the title are read from screenshots.
 
 ### The picture and its controls are in sight together
 
 - At 390x800, 844x390 and 1440x900, the picture, the time, the braid, the distance, Play and the calf's
   buttons all fit in the window. No control moves as the page is used.
+- **Only tested,** in those windows with a mouse and with a touch screen, and for moving, in others too.
 
 To see that the checks still bite, run slow/planted_mistakes.py. It plants mistakes in a copy of the
 project, one at a time, and fails if any goes uncaught.
@@ -119,6 +132,12 @@ project, one at a time, and fails if any goes uncaught.
   empties.
 - A family's tracks in the snow deepen as its pen fills, so some show faintly before they've been run.
 - A pair's path is faint where it's yet to be run, and stops at the pen's wall until that has spread.
+- The braid is as tall as the corral is wide. Its strands never cross, since the gap is the distance.
+- Up close, the sun's disc, the pens' names and the tracks in the snow are left out. Washes are blots
+  that stay where they're laid, and the pair and one grown animal in nine are seen to breathe.
+- Up close, a touch picks the uppermost calf whose body is under it, or else the nearest within 20
+  pixels of it. A mother counts as bare snow, as she does in the wide view.
+- In a window that's under 600 pixels high and at least 640 wide, the count is below the picture.
 - If your device asks for less motion, nothing moves by itself until you press Play.
 
 ## The code
@@ -128,12 +147,15 @@ since a page test can't see pixels.
 
 | Part | Files |
 |-|-|
-| The rules, with their claims | share, ground, route, pair, animal, reel, scene |
+| The rules, with their claims | share, ground, route, pair, animal, reel, scene, span, camera |
 | The day and its cast | day, family, herd, sun, story |
 | The state | winding, hand, following |
-| The picture | picture, camera, point, shapes, reindeer, fences, stains, trails, light, woods, weather, invitation |
-| The page around it | app, clock_panel, tally_panel, calf_panel |
+| The picture | picture, point, shapes, reindeer, fences, stains, trails, light, woods, weather, invitation |
+| The picture up close | watercolor, breath |
+| The page around it | app, clock_panel, tally_panel, calf_panel, braid |
 
 Of Stet's own parts it uses the look, icons, widgets/shortcuts and extra/gestures. It leaves out
-extra/zoomable, because a drag here stirs and so can't also pan, and extra/data_table, because the
-count is a key to the colors, in a fixed order, with nothing to sort or select.
+extra/zoomable, because a drag here stirs and so can't also pan, and the close view is set by the pair
+and not by hand; widgets/range_slider, because the braid sets one time and not a range; and
+extra/data_table, because the count is a key to the colors, in a fixed order, with nothing to sort or
+select.
