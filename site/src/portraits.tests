@@ -66,7 +66,7 @@ fn photograph_closely(calf: Int, minutes: Int) -> Text {
   her_nose = Point.toward(reindeer.heading(:grown(pair.mother), now))
   spots = [
     here,
-    here + beside * 4.0,
+    here + beside * 2.6,
     mother - her_nose * 6.5,
     mother + her_nose * 23.0,
     mother,
