@@ -64,7 +64,7 @@ view Ground(now: Tick, tally: Tally, sun: Sun) {
     <Petals now={now} tally={tally}/>
     <Shadows now={now} sun={sun}/>
     if following.is_close {
-      <Watercolor now={now}/>
+      <Watercolor now={now} lens={@lens}/>
       <CloseHerd now={now} lens={@lens}/>
     } else {
       <Herd now={now}/>

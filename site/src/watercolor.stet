@@ -1,7 +1,7 @@
 // Up close, an animal's wash is a string of blots. Each is laid on the snow as the animal passes,
 // and stays where it is while it dries away.
 import random
-import ./camera { reach }
+import ./camera { Camera, reach }
 import ./day { Tick }
 import ./point { Point }
 import ./reindeer { Coat, coats, track }
@@ -15,6 +15,9 @@ const blots_each = 2
 
 // A blot is centered where the animal was this long before, so that it lies behind and not ahead.
 const lag = 250
+
+// No part of a blot is further than this from its middle.
+const blot_radius = 33.0
 
 // Each blot has its own ragged outline, and is drawn out along one of these headings.
 const headings = 48
@@ -43,22 +46,23 @@ fn ragged_outline(heading: Size) -> Text {
   }))
 }
 
-pub view Watercolor(now: Tick) {
+pub view Watercolor(now: Tick, lens: Camera) {
   <g class="blots">
     // The layers take turns, so that the paint doesn't all come and go at once.
     for layer in 0..blots_each * coats.size {
       age = (now + layer * blot_life / (blots_each * coats.size)) % blot_life
-      <Blots coat={coats[layer % coats.size]} laid={now - age} strength={wetness(age)}/>
+      <Blots coat={coats[layer % coats.size]} laid={now - age} strength={wetness(age)} lens={lens}/>
     }
   </g>
 }
 
-view Blots(coat: Coat, laid: Int, strength: F64) {
-  live blots = coat.routes.map(route => blot(route, laid - lag)).join("")
+view Blots(coat: Coat, laid: Int, strength: F64, lens: Camera) {
+  live blots = coat.routes.map(route => Blot.of(route, laid - lag))
+  live in_view = @blots.filter(blot => lens.sees(blot.at, blot_radius)).map(blot => blot.path)
 
   <path
     class="{coat.family.name}"
-    d={@blots}
+    d={@in_view.join("")}
     fill-opacity={0.16 * strength}
     stroke-opacity={0.36 * strength}
   />
@@ -71,13 +75,15 @@ fn wetness(age: Int) -> F64 {
   fraction(soaked) * fraction(whole - dried)
 }
 
-fn blot(route: Route, time: Int) -> Text {
+data Blot { at: Point, path: Text }
+
+fn Blot.of(route: Route, time: Int) -> Blot {
   at = Point.of(track(route, time))
   degrees = (at - Point.of(track(route, time - lag))).degrees()
 
   // Either end may lead, so that neighbors' blots differ.
   heading = (degrees / degrees_per_heading).round().to_int_clamped() + route.sway % 2 * headings / 2
-  "M{at.coordinates()}{outlines[heading.floor_mod(headings)]}"
+  Blot { at, path: "M{at.coordinates()}{outlines[heading.floor_mod(headings)]}" }
 }
 
 // Up close the ground runs on past the frame, so it's painted on a sheet that's torn off just

@@ -1,7 +1,7 @@
 import test_tabs { css, open_tab }
 import ./day { minute }
 import ./herd
-import ./reading { attribute, curve_ends, follow_sleet, is_inside, numbers, points, set_minutes }
+import ./reading { attribute, curve_ends, follow_sleet, in_frame, is_inside, numbers, set_minutes }
 
 test "a blot comes from nothing and dries to nothing, without a step" {
   expect wetness(0) == 0.0 and wetness(blot_life) == 0.0 and wetness(blot_life / 7) == 1.0
@@ -11,8 +11,8 @@ test "a blot comes from nothing and dries to nothing, without a step" {
 test "a blot covers a spot on its animal's track, and is only a few meters across" {
   time = each(-5_000, 100_000, 350_000)
   for route in herd.grown {
-    (spot, edge) = (Point.of(track(route, time)), curve_ends(blot(route, time)))
-    expect is_inside(spot, edge) and edge.all(point => point.distance_to(spot) < 33.0)
+    (spot, edge) = (Point.of(track(route, time)), curve_ends(Blot.of(route, time).path))
+    expect is_inside(spot, edge) and edge.all(point => point.distance_to(spot) < blot_radius)
   }
 }
 
@@ -24,16 +24,22 @@ test "up close, blots take the ribbons' place, and stay where they're laid as th
   tab.click("Look closer")
   expect tab.count(css(".washes")) == 0
 
-  // At 11:50 the first layer's blots are two minutes old.
-  looks = [170, 172].map(minutes => {
+  // The first layer's blots were laid at 11:48, and those that are in the picture are drawn.
+  laid = coats[0].routes.map(route => Blot.of(route, 168 * minute - lag))
+  strengths = [170, 172].map(minutes => {
     set_minutes(tab, minutes)
-    first = ".blots path:first-child"
-    (attribute(tab, first, "d"), numbers(attribute(tab, first, "fill-opacity"))[0])
+    drawn = attribute(tab, ".blots path:first-child", "d")
+    expect drawn != ""
+      and drawn == laid.map(blot => blot.path).filter(path => drawn.contains(path)).join("")
+    for blot in laid {
+      is_in_picture = curve_ends(blot.path).any(point => in_frame(tab, point).length() < 500.0)
+      expect drawn.contains(blot.path) or not is_in_picture
+    }
+
+    numbers(attribute(tab, ".blots path:first-child", "fill-opacity"))[0]
   })
 
-  expect looks[0].0 == looks[1].0 and looks[0].1 > looks[1].1 > 0.0
-  expect points(looks[0].0)[0].distance_to(Point.of(coats[0].routes[0].spot_at(168 * minute - lag)))
-    < 0.08
+  expect strengths[0] > strengths[1] > 0.0
 }
 
 // The pair stands 8 m inside a square that's at most 58 m wide, so this leaves it over 7 m.
