@@ -10,6 +10,7 @@ of a flower. The families are invented, and their colors stand in for earmarks.
 - **Touch a calf** to see its path and its mother's. Touch bare snow, or press Escape, to let go.
 - **Their braid** shows how far apart the two are, all day. Press it or drag along it to go to a minute.
 - **Look closer** brings the view down to the pair, and **See it all** goes back.
+- **Touch a family's name,** in the count or at its pen, to pick its animals out of the gray.
 - The slider, the buttons and the keys ←, →, Home and End also move through the day.
 
 It's HTML and SVG, written in Stet. Stet's pages are experimental, and this one has only been tried
@@ -106,6 +107,7 @@ that the page never panics: some indexes, ranges and sums are checked at run tim
 - Each path is its last 20 minutes. Paths and rings are as thin as in the wide view, and neither animal
   nor its ring hides the other. Nothing on the ground passes behind the page's words.
 - Going on to another calf stays close. Letting go in any way returns to the wide view.
+- A touch on the followed calf's mother keeps the pair, unless another calf's body is under it.
 - **Proved:** for any two spots within 100 m of the corral's middle, the square has that middle and
   that width, and both spots are at least 7 m inside it.
 - **Only tested,** but at every tick for all 60 pairs: that they stand 7 m inside even the picture's
@@ -113,6 +115,18 @@ that the page never panics: some indexes, ranges and sums are checked at run tim
 - **Only tested:** the rest. Every pair is found drawn about the middle at three times of day. The
   width of a path and a ring, the breath, a calf that's right over its mother, and the clear margin
   behind the title are read from screenshots.
+
+### Just the picked family stands out, and the sentence agrees
+
+- All of its animals stand out, each where it would be drawn anyway. The rest are paled, but can be
+  seen. The sentence by the time says how many of the family are circling, and how many are home.
+- A calf that has no color yet stands out by a dark outline, and stays white until it has run its lap.
+- The family stays picked as the day is wound. Picking doesn't change the time, and picking in the
+  count doesn't stop Play. The names there work by keyboard, and show which one is picked.
+- A touch on a pen's name comes before a calf nearby, and a drag that starts there stirs.
+- Another name changes the family. The same name, bare snow or Escape ends the picking, and the
+  picture is then as it was.
+- Picking a family lets go of any calf, and following any calf ends the picking.
 
 ### The picture and its controls are in sight together
 
@@ -135,8 +149,9 @@ project, one at a time, and fails if any goes uncaught.
 - The braid is as tall as the corral is wide. Its strands never cross, since the gap is the distance.
 - Up close, the sun's disc, the pens' names and the tracks in the snow are left out. Washes are blots
   that stay where they're laid, and the pair and one grown animal in nine are seen to breathe.
-- Up close, a touch picks the uppermost calf whose body is under it, or else the nearest within 20
-  pixels of it. A mother counts as bare snow, as she does in the wide view.
+- Up close, a touch picks the uppermost calf whose body is under it. Failing that, it goes to the
+  nearest within 20 pixels, where the followed calf's mother counts as her calf. Any other grown animal
+  counts as bare snow, as they all do in the wide view.
 - In a window that's under 600 pixels high and at least 640 wide, the count is below the picture.
 - If your device asks for less motion, nothing moves by itself until you press Play.
 
