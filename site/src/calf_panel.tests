@@ -65,9 +65,9 @@ test "the words say how far Sleet is from its mother, and when it just misses he
   follow_sleet(tab)
   for (minutes, distance, stage) in [
     (55, "31 m apart", "Lost in the whirl, and calling for its mother."),
-    (134, "2 m apart", "So close, but they haven't found each other yet."),
+    (134, "2 m apart", "So close, but they haven’t found each other yet."),
     (141, "17 m apart", "Lost in the whirl, and calling for its mother."),
-    (150, "Side by side", "So close, but they haven't found each other yet."),
+    (150, "Side by side", "So close, but they haven’t found each other yet."),
     (180, "Side by side", "Found her! They’re running their lap side by side."),
     (360, "Side by side", "Home in the Cloudberry pen, at its mother’s flank."),
   ] {

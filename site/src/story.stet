@@ -54,7 +54,7 @@ pub fn of_pair(pair: Pair, now: Tick) -> Text {
 
   family = pair.mother.family.title
   if now < pair.meets and Span.of(pair, now).millimeters() < 3_000 {
-    return "So close, but they haven't found each other yet."
+    return "So close, but they haven’t found each other yet."
   }
 
   if now < pair.meets { return "Lost in the whirl, and calling for its mother." }
