@@ -92,18 +92,27 @@ pub fn close_placement(animal: Animal, now: Tick) -> Text {
 
 // Up close a calf is larger than a fingertip, so a touch goes by its body and not by its middle.
 // This gives the calf that's drawn uppermost at the point, or else the nearest that's within reach.
+// Where no calf's body is, the followed calf's mother counts as her calf.
 pub fn calf_drawn_at(point: Point, reach: F64, now: Tick, lens: Camera, followed: Int) -> Int? {
-  distances = herd.pairs.map(pair => {
-    at = Point.of(pair.calf_spot_at(now))
-    if not lens.sees(at, shapes.calf_radius) { return F64.infinity() }
-    bearing = (point - at).degrees() - heading(:calf(pair), now)
-    shapes.distance_from_calf(Point.toward(bearing) * point.distance_to(at))
+  var distances = herd.pairs.map(pair => {
+    if not lens.sees(Point.of(pair.calf_spot_at(now)), shapes.calf_radius) { return F64.infinity() }
+    shapes.distance_from_calf(as_seen_by(:calf(pair), point, now))
   })
 
   if distances[followed] <= 0.0 { return followed }
   if distances.find_last_where(distance => distance <= 0.0) is some(uppermost) { return uppermost }
+
+  mother = Animal.grown(herd.pairs[followed].mother)
+  from_mother = shapes.distance_from_reindeer(as_seen_by(mother, point, now))
+  distances[followed] = min(distances[followed], from_mother)
   nearest = try distances.min()
   if nearest <= reach { distances.find(nearest) } else { none }
+}
+
+// Where the point would be if the animal stood at the origin and faced the top, as its shape does.
+fn as_seen_by(animal: Animal, point: Point, now: Tick) -> Point {
+  offset = point - Point.of(animal.spot_at(now))
+  Point.toward(offset.degrees() - heading(animal, now)) * offset.length()
 }
 
 pub fn dab(route: Route, now: Tick) -> Text {

@@ -4,6 +4,7 @@ import ./reading {
   attribute, calf_numbered, corners, curve_ends, dabs, follow_sleet, in_frame, is_inside,
   meters_across, paint, picture, points, position, set_minutes,
 }
+import ./span { Span }
 
 test "an animal's nose points the way that it's going, and its wash trails behind it" {
   now = each(0, 100_000, 350_000)
@@ -186,4 +187,42 @@ test "up close, a calf that's out of the picture can't be touched" {
     lens = Camera { middle: at + Point { x: 100.0 + beyond }, zoom: 5.0 }
     expect (calf_drawn_at(at + Point { x: beyond }, 8.0, dusk, lens, 59) == 0) == is_picked
   }
+}
+
+test "up close, a touch anywhere on the mother keeps the pair, unless it's on another calf's body" {
+  set_time_limit(120s)
+  outline = shapes.close_reindeer.split_text("M0 0").list()[1..].flat_map(part => curve_ends(part))
+  var beside_another = 0, on_another = 0
+  for followed, pair in herd.pairs {
+    now = (followed * 6 + 3) * minute
+    lens = Camera.close_on(Span.of(pair, now))
+    facing = heading(:grown(pair.mother), now)
+    for part in outline + [Point {}] {
+      at = Point.of(pair.mother.spot_at(now))
+        + Point.toward(facing + part.degrees()) * part.length()
+      gaps = herd.pairs.map(other => shapes.distance_from_calf(as_seen_by(:calf(other), at, now)))
+      picked = calf_drawn_at(at, 12.0, now, lens, followed) else panic("the pair is let go")
+      if gaps.any(gap => gap <= 0.0) {
+        expect gaps[picked] <= 0.0
+        if picked != followed { on_another += 1 }
+      } else {
+        expect picked == followed
+        if gaps.count(gap => gap < min(gaps[followed], 3.0)) > 0 { beside_another += 1 }
+      }
+    }
+  }
+
+  expect beside_another > 20 and on_another > 20
+}
+
+test "up close, a touch just beside the mother counts, and one that's well away lets go" {
+  (sleet, now) = (herd.pairs[41], 55 * minute)
+  mother = Point.of(sleet.mother.spot_at(now))
+  beside = Point.toward(heading(:grown(sleet.mother), now) + 90.0)
+  lens = Camera.close_on(Span.of(sleet, now))
+  expect calf_drawn_at(mother + beside * 7.0, 4.0, now, lens, 41) == 41
+  expect calf_drawn_at(mother + beside * 9.0, 4.0, now, lens, 41) is none
+
+  // She's only special while her own calf is followed.
+  expect calf_drawn_at(mother, 4.0, now, lens, 40) is none
 }

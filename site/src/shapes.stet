@@ -23,6 +23,13 @@ pub const close_reindeer: Text = mirrored([
   + antler_outline(1.0)
   + antler_outline(-1.0)
 
+// The same for a grown reindeer, which is a body with a pair of antlers across its head.
+pub fn distance_from_reindeer(point: Point) -> F64 {
+  from_body = point.distance_to(Point { y: point.y.clamp(-10.0, 6.0) }) - 4.1
+  from_antlers = point.distance_to(Point { x: point.x.clamp(-4.8, 4.8), y: -11.5 }) - 3.1
+  min(from_body, from_antlers)
+}
+
 // No part of an animal is further than this from where it stands.
 pub const calf_radius = 5.6
 pub const reindeer_radius = 16.0

@@ -218,3 +218,15 @@ test "up close, a touch just beside a calf counts, and one that's well away from
   touch(tab, on_calf(tab, calf_numbered(lone), 0.0, aside: 15.0))
   expect tab.count(css(".trails, .close")) == 0 and time_shown(tab) == "9:55"
 }
+
+test "up close, a touch on the middle of its mother's back stays with Sleet" {
+  set_time_limit(120s)
+  tab = open_tab("/")
+  tab.resize(1440, 900)
+  look_closely_at_sleet(tab, 55)
+  for minutes in [55, 180, 360] {
+    set_minutes(tab, minutes)
+    touch(tab, position_in_frame(tab, ".trails .mother"))
+    expect tab.texts(css("h2")) == ["Sleet"] and tab.is_visible("See it all")
+  }
+}
