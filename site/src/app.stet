@@ -21,7 +21,7 @@ const commands: List<Command<Shortcut>> = [
   Command { id: :later, label: "A minute later", keys: "right" },
   Command { id: :to_dawn, label: "Dawn", keys: "home" },
   Command { id: :to_dusk, label: "Dusk", keys: "end" },
-  Command { id: :let_go, label: "Stop following", keys: "escape" },
+  Command { id: :let_go, label: "Let go", keys: "escape" },
 ]
 
 var listener = Listener()

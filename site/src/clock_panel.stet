@@ -1,6 +1,7 @@
 // The time of day, and the ways to change it without stirring.
 import icons { Icon }
 import ./day { dawn, dusk, minute }
+import ./following
 import ./story
 import ./winding
 
@@ -9,7 +10,12 @@ pub view ClockPanel() {
 
   <section aria-label="The day">
     <p class="time">{@time}</p>
-    <p class="caption">{story.of_herd(winding.tally)}</p>
+    <p class="caption">
+      match following.picked_family {
+        some(family) => "{story.of_family(family, winding.tally)}"
+        none => "{story.of_herd(winding.tally)}"
+      }
+    </p>
     <input
       type="range"
       aria-label="Time of day"

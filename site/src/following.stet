@@ -1,18 +1,20 @@
-// Which calf is being followed, and how closely.
+// Which calf is being followed, and how closely, or else which family is picked out.
 import ./camera { Camera }
+import ./family { Family }
 import ./herd
 import ./pair { Pair }
 import ./span { Span }
 import ./winding
 
 // The calf is given by its place in herd.pairs. With no calf, there's nothing to be close to.
-data Followed { calf: Int, is_close: Bool }
+type Subject = whole_herd | calf(index: Int, is_close: Bool) | family(Family)
 
-var followed: Followed? = none
+var subject = Subject.whole_herd
 
-pub live followed_calf: Int? = @followed?.calf
+pub live picked_family: Family? = if @subject is :family(family) { family } else { none }
+pub live followed_calf: Int? = if @subject is :calf(index, _) { index } else { none }
 pub live followed_pair: Pair? = @followed_calf.map(index => herd.pairs[index])
-pub live is_close: Bool = @followed?.is_close else false
+pub live is_close: Bool = @subject is :calf(_, true)
 pub live close_pair: Pair? = if @is_close { @followed_pair } else { none }
 
 pub live camera_now: Camera = if @close_pair is some(pair) {
@@ -21,8 +23,13 @@ pub live camera_now: Camera = if @close_pair is some(pair) {
   Camera.wide(winding.now)
 }
 
+// Following none lets go of a family as well.
 pub fn follow(calf: Int?) {
-  @followed = calf.map(index => Followed { calf: index, is_close: @is_close })
+  @subject = if calf is some(index) { :calf(index, @is_close) } else { :whole_herd }
+}
+
+pub fn toggle_family(family: Family) {
+  @subject = if @picked_family == family { :whole_herd } else { :family(family) }
 }
 
 // The pairs are in the order in which they meet, so this starts with the next calf to be found.
@@ -32,5 +39,5 @@ pub fn follow_next() {
 }
 
 pub fn toggle_closeness() {
-  if edit @followed is some(current) { current.is_close = not current.is_close }
+  if @followed_calf is some(index) { @subject = :calf(index, not @is_close) }
 }

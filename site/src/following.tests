@@ -1,8 +1,8 @@
 import test_tabs { BrowserTab, css, open_tab, wait }
 import ./point { Point }
 import ./reading {
-  attribute, counts_shown, follow_sleet, in_frame, is_inside, meters_across, picture, points,
-  position_in_frame, set_minutes, time_shown,
+  attribute, calf_numbered, counts_shown, follow_sleet, in_frame, is_inside, meters_across,
+  names_picked, picture, points, position_in_frame, sentence, set_minutes, touch, time_shown,
 }
 
 with test_tabs
@@ -97,4 +97,41 @@ test "Another calf stays close, and after letting go in any way, the next calf s
   expect is_wide(tab) and time_shown(tab) == "11:30" and tab.count(css(".braid, .closer")) == 0
   tab.click("Follow a calf")
   expect is_wide(tab) and tab.texts(css("h2")) == ["Sleet"] and tab.is_visible("Look closer")
+}
+
+fn calf_named(name: Str) -> Text {
+  calf_numbered(herd.pairs.find_where(pair => pair.calf_name == name) else panic("no such calf"))
+}
+
+test "following a paled calf ends the picking, and picking a family lets go of the calf" {
+  set_time_limit(120s)
+  tab = open_tab("/")
+  set_minutes(tab, 300)
+  tab.click("Tarn")
+  touch(tab, position_in_frame(tab, calf_named("Birch")))
+  expect tab.texts(css(".juniper h2")) == ["Birch"] and names_picked(tab) == []
+  expect sentence(tab).starts_with("The gray")
+
+  tab.click("Look closer")
+  tab.click("Heather")
+  expect is_wide(tab) and time_shown(tab) == "14:00" and tab.count(css(".trails, h2")) == 0
+  expect sentence(tab) == "Heather: 0 circling, 77 home."
+}
+
+test "one of the family's own calves, Follow a calf and the snow in the middle each end the picking" {
+  set_time_limit(120s)
+  tab = open_tab("/")
+  set_minutes(tab, 300)
+  tab.click("Tarn")
+  touch(tab, position_in_frame(tab, calf_named("Toggle")))
+  expect names_picked(tab) == [] and tab.texts(css(".tarn h2")) == ["Toggle"]
+
+  tab.click("Tarn")
+  tab.click("Follow a calf")
+  expect names_picked(tab) == [] and tab.count(css(".trails")) == 1 and is_wide(tab)
+
+  tab.click("Lingon")
+  expect names_picked(tab) == ["Lingon"]
+  touch(tab, Point {})
+  expect names_picked(tab) == [] and tab.count(css(".trails")) == 0 and time_shown(tab) == "14:00"
 }

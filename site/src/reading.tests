@@ -10,7 +10,18 @@ pub fn attribute(tab: BrowserTab, selector: Str, name: Str) -> Text {
 
 pub fn time_shown(tab: BrowserTab) -> Text { tab.texts(css(".time")).join("") }
 
+pub fn sentence(tab: BrowserTab) -> Text { tab.texts(css(".caption")).join("") }
+
+// The names in the count that are shown as picked.
+pub fn names_picked(tab: BrowserTab) -> List<Text> { tab.texts(css("dl [aria-pressed=true]")) }
+
 pub fn set_minutes(tab: BrowserTab, minutes: Int) { tab.type("Time of day", "{minutes}") }
+
+// The point is in the picture's frame.
+pub fn touch(tab: BrowserTab, point: Point) {
+  tab.finger_down(picture, point.x, point.y)
+  tab.finger_up()
+}
 
 // The calf that the button picks at 11:30.
 pub fn follow_sleet(tab: BrowserTab) {

@@ -24,6 +24,11 @@ pub fn of_herd(tally: Tally) -> Text {
   "The gray is thinning, and snow shows through the middle."
 }
 
+pub fn of_family(family: Family, tally: Tally) -> Text {
+  home = tally.in_pen(family)
+  "{family.title}: {family.head_count() - home} circling, {home} home."
+}
+
 pub fn of_calves(pairs: [Pair], now: Tick) -> Text {
   claim result.starts_with("Every calf") == every pair in pairs { pair.paint_at(now) == whole }
 

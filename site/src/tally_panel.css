@@ -8,7 +8,7 @@ section {
 }
 
 dl { display: grid; gap: 0.1rem; margin: 0; }
-dl > div { display: flex; justify-content: space-between; }
+dl > div { position: relative; display: flex; justify-content: space-between; }
 dt, dd { margin: 0; color: inherit; font-size: 1rem; font-weight: inherit; }
 
 /* Each swatch fills with its color as that enclosure fills with animals. */
@@ -22,6 +22,29 @@ div:not(.total) > dt::before {
   border-radius: 1rem 0;
   background: linear-gradient(90deg, var(--pigment) var(--filled), transparent 0);
   opacity: 0.8;
+}
+
+/* A name is a button that takes up no more room than its word, but its whole row can be touched. */
+button, button:enabled:hover {
+  display: inline;
+  width: auto;
+  min-height: 0;
+  padding: 0;
+  border: 0;
+  outline: 0;
+  background: none;
+  text-decoration: underline dotted var(--pigment);
+  text-underline-offset: 0.2em;
+}
+
+button::after { content: ""; position: absolute; inset: -0.05rem -0.5rem; border-radius: 1rem; }
+button:focus-visible::after { outline: 2px solid var(--ink); outline-offset: 1px; }
+
+button[aria-pressed="true"] { font-weight: 700; }
+
+button[aria-pressed="true"]::after {
+  border: 1px solid var(--pigment);
+  background: color-mix(in srgb, var(--pigment) 14%, transparent);
 }
 
 .corral { --pigment: var(--storm); }

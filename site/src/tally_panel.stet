@@ -1,16 +1,25 @@
 // The key to the colors, which is also a running sum of the herd.
 import ./animal { Tally }
 import ./family { Family }
+import ./following
 
 pub view TallyPanel(tally: Tally) {
   <section aria-label="The count">
     <dl>
       <div class="corral">
-        <Count name="In the corral" count={tally.in_corral} most={tally.total()}/>
+        <Count count={tally.in_corral} most={tally.total()}>"In the corral"</Count>
       </div>
       for family in Family.all {
         <div class="{family.name}">
-          <Count name={family.title} count={tally.in_pen(family)} most={family.head_count()}/>
+          <Count count={tally.in_pen(family)} most={family.head_count()}>
+            <button
+              class="plain"
+              aria-pressed={following.picked_family == family}
+              on.click={following.toggle_family(family)}
+            >
+              {family.title}
+            </button>
+          </Count>
         </div>
       }
       <div class="total"><dt>"The whole herd"</dt><dd>"{tally.total()}"</dd></div>
@@ -18,7 +27,7 @@ pub view TallyPanel(tally: Tally) {
   </section>
 }
 
-view Count(name: Str, count: Int, most: Int) {
-  <dt style.--filled="{count * 100 / most}%">{name}</dt>
+view Count(count: Int, most: Int, children: view()) {
+  <dt style.--filled="{count * 100 / most}%">children()</dt>
   <dd>"{count}"</dd>
 }

@@ -1,6 +1,7 @@
-import test_tabs { css, open_tab }
+import test_tabs { css, open_tab, wait }
 import ./reading {
-  attribute, counts_shown, dabs, is_inside, numbers, points, position, set_minutes,
+  attribute, counts_shown, dabs, is_inside, names_picked, numbers, points, position, sentence,
+  set_minutes, time_shown,
 }
 
 with test_tabs
@@ -43,4 +44,36 @@ test "each figure is the number of animals that are drawn inside that fence" {
 
   expect counted.sum() == 450
   expect counts_shown(tab) == counted + [450]
+}
+
+test "a name in the count picks its family, another changes it, and the same one ends it" {
+  tab = open_tab("/")
+  set_minutes(tab, 300)
+  expect names_picked(tab) == []
+  tab.click("Tarn")
+  expect names_picked(tab) == ["Tarn"] and sentence(tab) == "Tarn: 12 circling, 92 home."
+  expect counts_shown(tab) == [30, 99, 84, 77, 92, 68, 450] and time_shown(tab) == "14:00"
+
+  tab.click("Juniper")
+  expect names_picked(tab) == ["Juniper"] and sentence(tab) == "Juniper: 18 circling, 68 home."
+  tab.click("Juniper")
+  expect names_picked(tab) == []
+  expect sentence(tab) == "The gray is thinning, and snow shows through the middle."
+}
+
+test "a name is picked by keyboard while the day plays on, and Escape ends it" {
+  tab = open_tab("/")
+  tab.set_frame_rate(5)
+  set_minutes(tab, 300)
+  tab.click("Play")
+  for _ in 0..4 { tab.press("tab") }
+  expect tab.is_focused("Lingon")
+  tab.press(each("enter", "space"))
+  picked_at = time_shown(tab)
+  wait(1s)
+  expect time_shown(tab) > picked_at and tab.is_visible("Pause")
+  expect names_picked(tab) == ["Lingon"] and sentence(tab) == "Lingon: 0 circling, 84 home."
+
+  tab.press("escape")
+  expect names_picked(tab) == [] and sentence(tab).starts_with("The gray")
 }

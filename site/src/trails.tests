@@ -2,17 +2,12 @@ import test_tabs { BrowserTab, css, open_tab }
 import ./herd
 import ./reading {
   attribute, calf_numbered, follow_sleet, in_frame, is_inside, numbers, picture, points, position,
-  position_in_frame, set_minutes, time_shown,
+  position_in_frame, set_minutes, time_shown, touch,
 }
 
 with test_tabs
 
 const a_calf = ".calves .calf:nth-child(30)"
-
-fn touch(tab: BrowserTab, point: Point) {
-  tab.finger_down(picture, point.x, point.y)
-  tab.finger_up()
-}
 
 test "touching a calf shows its trail without moving the day, and touching bare snow hides it" {
   set_time_limit(120s)
