@@ -11,6 +11,7 @@ type Subject = whole_herd | calf(index: Int, is_close: Bool) | family(Family)
 
 var subject = Subject.whole_herd
 
+pub live has_subject = @subject is not :whole_herd
 pub live picked_family: Family? = if @subject is :family(family) { family } else { none }
 pub live followed_calf: Int? = if @subject is :calf(index, _) { index } else { none }
 pub live followed_pair: Pair? = @followed_calf.map(index => herd.pairs[index])

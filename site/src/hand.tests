@@ -190,3 +190,12 @@ test "up close, a circle around the picture's middle is still 36 minutes, and ca
   wait(1s)
   expect time_shown(tab) > "12:10" and tab.is_visible("See it all")
 }
+
+test "the arrow doesn't cover a family that's picked out" {
+  tab = open_tab("/")
+  set_minutes(tab, 0)
+  for arrows in [0, 1] {
+    tab.click("Heather")
+    expect tab.count(css(".invitation")) == arrows
+  }
+}

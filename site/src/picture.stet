@@ -12,7 +12,7 @@ import ./herd
 import ./invitation { Invitation }
 import ./light { Glow, Shadows }
 import ./point { Point, units }
-import ./reindeer { Calves, CloseHerd, Herd }
+import ./reindeer { BoldFamily, Calves, CloseHerd, Herd }
 import ./stains { Petals, Storm, Veil }
 import ./sun { Sun }
 import ./trails { CloseTrails, Halo, Trails }
@@ -23,7 +23,7 @@ import ./woods { Woods }
 
 pub view Picture() {
   live is_inviting =
-    not hand.has_stirred and winding.now < 20 * minute and following.followed_pair is none
+    not hand.has_stirred and winding.now < 20 * minute and not following.has_subject
 
   <div class="picture">
     <svg
@@ -78,7 +78,8 @@ view Ground(now: Tick, tally: Tally, sun: Sun) {
       </g>
     }
     <Calves now={now} is_close={following.is_close}/>
-    if following.followed_pair is not none { <Veil now={now}/> }
+    if following.has_subject { <Veil now={now}/> }
+    if following.picked_family is some(family) { <BoldFamily family={family} now={now}/> }
     <Fences now={now}/>
     if following.followed_pair is some(pair) {
       <g style.--thinning={@thinning}>

@@ -63,10 +63,10 @@ pub fn meters_across(tab: BrowserTab) -> F64 {
 }
 
 // Each grown animal's own part of its coat's path, and the classes that color it.
-pub fn dab_paths(tab: BrowserTab) -> List<(Text, Text)> {
+pub fn dab_paths(tab: BrowserTab, layer: Str = ".dabs") -> List<(Text, Text)> {
   var found = List<(Text, Text)>()
-  for number in 1..=tab.count(css(".dabs path")) {
-    coat = ".dabs path:nth-child({number})"
+  for number in 1..=tab.count(css("{layer} path")) {
+    coat = "{layer} path:nth-child({number})"
     color = attribute(tab, coat, "class")
     for path in attribute(tab, coat, "d").split('M') {
       if not path.is_empty() { found.push((path, color)) }
@@ -83,6 +83,14 @@ pub fn dabs(tab: BrowserTab) -> List<(Point, Text)> {
 
 // The calf that has this place in herd.pairs.
 pub fn calf_numbered(index: Int) -> Text { ".calves .calf:nth-child({index + 1})" }
+
+// Where each animal that stands out is drawn, with the calves last.
+pub fn bold_animals(tab: BrowserTab) -> List<Point> {
+  dab_paths(tab, layer: ".bold .grown").map(((path, _)) => points(path.cut('m').0)[0])
+    + List.filled_by(tab.count(css(".bold .calf")), i => position(tab, bold_calf(i)))
+}
+
+pub fn bold_calf(index: Int) -> Text { ".bold .calf:nth-child({index + 1})" }
 
 // How much of its color a calf is given, from 0 to 1.
 pub fn paint(tab: BrowserTab, calf: Str) -> F64 { numbers(attribute(tab, calf, "style"))[0] }

@@ -17,6 +17,20 @@
   stroke-opacity: 0.7;
 }
 
+.bold .grown path {
+  fill: var(--pigment);
+  stroke: color-mix(in srgb, var(--pigment) 65%, var(--ink));
+  stroke-width: 0.9;
+}
+
+/* A calf may have no color yet, so it stands out by its outline. */
+:global(.bold) .calf {
+  stroke: var(--ink);
+  stroke-width: 2.8;
+  stroke-opacity: 1;
+  paint-order: stroke;
+}
+
 /* Paint gathers at the edge of a dab as it dries. */
 .likenesses path {
   fill: var(--pigment);

@@ -34,6 +34,8 @@ fn Coat.numbered(number: Size) -> Coat {
   Coat { family, routes }
 }
 
+fn Coat.dabs(self, now: Tick) -> Text { @routes.map(route => dab(route, now)).join("") }
+
 pub view Herd(now: Tick) {
   <g class="washes">
     for i, coat in coats key i {
@@ -42,8 +44,24 @@ pub view Herd(now: Tick) {
   </g>
   <g class="dabs">
     for i, coat in coats key i {
-      <path class="{coat.family.name}" d={coat.routes.map(route => dab(route, now)).join("")}/>
+      <path class="{coat.family.name}" d={coat.dabs(now)}/>
     }
+  </g>
+}
+
+// A family that's picked out is drawn a second time, over the veil and in full color.
+pub view BoldFamily(family: Family, now: Tick) {
+  <g class="bold">
+    <g class="grown">
+      for i, coat in coats.filter(coat => coat.family == family) key i {
+        <path class="{coat.family.name}" d={coat.dabs(now)}/>
+      }
+    </g>
+    <g>
+      for pair in herd.pairs.filter(pair => pair.mother.family == family) key pair.calf_name {
+        <Calf pair={pair} now={now}/>
+      }
+    </g>
   </g>
 }
 

@@ -1,8 +1,9 @@
-import test_tabs { css, open_tab }
+import test_tabs { BrowserTab, css, open_tab }
 import ./day { minute }
 import ./reading {
-  attribute, calf_numbered, corners, curve_ends, dabs, follow_sleet, in_frame, is_inside,
-  meters_across, paint, picture, points, position, set_minutes,
+  attribute, bold_animals, bold_calf, calf_numbered, corners, curve_ends, dab_paths, dabs,
+  follow_sleet, in_frame, is_inside, meters_across, paint, picture, points, position, sentence,
+  set_minutes,
 }
 import ./span { Span }
 
@@ -225,4 +226,49 @@ test "up close, a touch just beside the mother counts, and one that's well away 
 
   // She's only special while her own calf is followed.
   expect calf_drawn_at(mother, 4.0, now, lens, 40) is none
+}
+
+// Each calf's shape, place, color and paint.
+fn looks_of(tab: BrowserTab, calves: [Text]) -> List<List<Text>> {
+  calves.map(calf => ["d", "transform", "class", "style"].map(name => attribute(tab, calf, name)))
+}
+
+test "just the picked family stands out, each where it's drawn anyway, and the sentence agrees"
+    with test_tabs {
+  set_time_limit(120s)
+  family = each(Family.all)
+  tab = open_tab("/")
+  tab.click(family.title)
+
+  // At the last of these, one of the family is right in its gateway.
+  for minutes in [0, 75, 150, 225, 300, 360, family.closes] {
+    set_minutes(tab, minutes)
+    expect dab_paths(tab, layer: ".bold .grown")
+      == dab_paths(tab).filter(((_, color)) => color.contains(family.name))
+
+    own_calves = List
+      .filled_by(60, i => calf_numbered(i))
+      .filter(calf => tab.count(css("{calf}.{family.name}")) == 1)
+    bold_calves = List.filled_by(tab.count(css(".bold .calf")), i => bold_calf(i))
+    expect looks_of(tab, bold_calves) == looks_of(tab, own_calves)
+
+    // A place is drawn to the centimeter, so an animal that's on the line may be just short of it.
+    bold = bold_animals(tab)
+    circling = bold.count(at => at.length() < 209.92)
+    expect bold.size == family.head_count()
+    expect sentence(tab) == "{family.title}: {circling} circling, {bold.size - circling} home."
+  }
+}
+
+test "at 14:00, 92 of Tarn stand out in its pen, and 12 in the corral with Toggle" with test_tabs {
+  tab = open_tab("/")
+  set_minutes(tab, 300)
+  expect tab.count(css(".bold, .veil")) == 0
+  tab.click("Tarn")
+  bold = bold_animals(tab)
+  walls = points(attribute(tab, ".tarn .cloth", "d"))
+  circling = bold.filter(at => at.length() < 210.0)
+  expect bold.size == 104 and bold.count(at => is_inside(at, walls)) == 92 and circling.size == 12
+  expect herd.pairs[59].calf_name == "Toggle" and circling.has(position(tab, calf_numbered(59)))
+  expect tab.count(css(".veil + .bold")) == 1
 }

@@ -66,7 +66,7 @@ pub view Storm(tally: Tally) {
   />
 }
 
-// This pales the rest of the herd while one pair is followed.
+// This pales the rest of the herd while one pair is followed, or one family is picked out.
 pub view Veil(now: Tick) {
   <g class="veil">
     <circle r={units(corral_radius)}/>
