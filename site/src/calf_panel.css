@@ -79,6 +79,13 @@ time { margin-left: auto; }
 
   .row { grid-template-columns: 8fr 7.5fr 5fr; }
   .closer { grid-column: auto; order: 0; }
+
+  /* The names in the count lie below these words, and mustn't move as they get shorter. */
+  section > p { min-height: 3lh; }
+}
+
+@media (width < 390px) {
+  section > p { min-height: 4lh; }
 }
 
 @media (width >= 640px) and (height < 600px) {

@@ -1,5 +1,6 @@
 // Nothing moves out from under the pointer, whatever the words around it say.
 import test_tabs { BoundingBox, BrowserTab, css, open_blank_tab, open_tab }
+import ./family { Family }
 import ./reading { follow_sleet, picture, set_minutes, time_shown }
 
 with test_tabs
@@ -77,5 +78,22 @@ test "the picture, the time, the braid, the distance and the buttons are all in 
     expect 0.0 <= box.x and box.x + box.width <= F64(width)
     expect 0.0 <= box.y and box.y + box.height <= F64(height)
     expect not boxes[..i].any(other => other.overlaps(box))
+  }
+}
+
+test "the names in the count stay put as the day is wound and families are picked" {
+  set_time_limit(120s)
+  (width, height) = each((320, 600), (390, 800), (700, 900), (844, 390), (1440, 900))
+  tab = open_in(width, height, is_touched: width < 1000)
+  set_minutes(tab, 0)
+  controls = css(".picture, dl > div, [aria-label='The day'] :is(input, button)")
+  at_first = places(tab, controls)
+
+  // The words about the calves are different at each of these times.
+  for i, minutes in [0, 284, 288, 359] {
+    set_minutes(tab, minutes)
+    tab.click(Family.all[i].title)
+    expect places(tab, controls) == at_first
+    expect not tab.overflows_horizontally(css("html, section, button"))
   }
 }

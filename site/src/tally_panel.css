@@ -31,20 +31,19 @@ button, button:enabled:hover {
   min-height: 0;
   padding: 0;
   border: 0;
-  outline: 0;
   background: none;
   text-decoration: underline dotted var(--pigment);
   text-underline-offset: 0.2em;
 }
 
-button::after { content: ""; position: absolute; inset: -0.05rem -0.5rem; border-radius: 1rem; }
-button:focus-visible::after { outline: 2px solid var(--ink); outline-offset: 1px; }
-
+button::after { content: ""; position: absolute; inset: -0.05rem 0; }
 button[aria-pressed="true"] { font-weight: 700; }
 
-button[aria-pressed="true"]::after {
-  border: 1px solid var(--pigment);
-  background: color-mix(in srgb, var(--pigment) 14%, transparent);
+dl > div:has([aria-pressed="true"]) {
+  --tint: color-mix(in srgb, var(--pigment) 24%, transparent);
+  border-radius: 1rem;
+  background: var(--tint);
+  box-shadow: -0.5rem 0 var(--tint), 0.5rem 0 var(--tint);
 }
 
 .corral { --pigment: var(--storm); }
