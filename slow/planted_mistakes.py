@@ -50,7 +50,7 @@ MISTAKES = [
      ("hand.stet", "reach / event.width", "reach / max(event.width, 800.0)")),
     ("a family's name stays where its pen's tip was at dawn",
      "stet test site/src/picture.tests",
-     ("picture.stet", "pen_at(family, now)", "pen_at(family, 0)")),
+     ("pen_name.stet", "pen_at(family, now)", "pen_at(family, 0)")),
     ("a family's swatch is filled by its share of the whole herd",
      "stet test site/src/tally_panel.tests",
      ("tally_panel.stet", "most={family.head_count()}", "most={tally.total()}")),

@@ -1,19 +1,24 @@
 // What the pointer does to the picture.
 import extra/gestures { Flick, Motion, Pointers }
-import ./camera
+import ./camera { Camera }
 import ./day { Tick }
+import ./family { Family }
 import ./following
 import ./herd
+import ./pen_name
 import ./point { Point }
 import ./reel { speed_flicked, ticks_stirred }
 import ./reindeer
 import ./winding
 
-// A calf is a speck, so a touch within this many pixels of one counts.
+// A calf is a speck, so a touch within this many pixels of one counts. So it does for a name.
 const touch_reach = 20.0
 
 // A circle in the picture's frame.
 data Fingertip { at: Point, reach: F64 }
+
+// What a touch lands on. A calf is given by its place in herd.pairs.
+pub type Target = name(Family) | calf(Int) | snow
 
 var pointers = Pointers()
 var flick = Flick()
@@ -25,11 +30,7 @@ var holder: Int? = none
 pub var has_stirred = false
 pub live is_holding = @holder is not none
 
-pub live hovered_calf: Int? = if @hovering is some(tip) {
-  tip.calf_under(winding.now)
-} else {
-  none
-}
+pub live hovered: Target = if @hovering is some(tip) { tip.target(winding.now) } else { :snow }
 
 // A press that opens a menu, as Ctrl and a click does on a Mac, may never be reported as lifted.
 pub fn can_take_hold(event: PointerEvent, held_by: Int?) -> Bool {
@@ -58,7 +59,11 @@ pub fn lift(event: PointerEvent) {
   if @holder != event.id { return }
   @holder = none
   if @pointers.lift(event) {
-    following.follow(Fingertip.of(event).calf_under(winding.now))
+    match Fingertip.of(event).target(winding.now) {
+      :name(family) => following.toggle_family(family)
+      :calf(calf) => following.follow(calf)
+      :snow => following.follow(none)
+    }
   } else if @flick.speed(event.time_stamp) is some((x, y)) {
     winding.spin(speed_flicked(in_frame(event), Point { x, y } * pixel_size(event)))
   }
@@ -74,6 +79,21 @@ pub fn leave() { @hovering = none }
 
 fn Fingertip.of(event: PointerEvent) -> Fingertip {
   Fingertip { at: in_frame(event), reach: touch_reach * pixel_size(event) }
+}
+
+fn Fingertip.target(self, now: Tick) -> Target {
+  // The names aren't written up close.
+  if not following.is_close and @name_under(now) is some(family) { return :name(family) }
+  if @calf_under(now) is some(calf) { :calf(calf) } else { :snow }
+}
+
+// A touch that just misses a name still counts, unless it's nearer to a calf.
+fn Fingertip.name_under(self, now: Tick) -> Family? {
+  family = try Family.all.min_by(family => pen_name.distance(@at, family, now))
+  miss = pen_name.distance(@at, family, now)
+  lens = Camera.wide(now)
+  nearer_calf = herd.calf_near(lens.ground_under(@at), miss / lens.zoom, now)
+  if miss <= @reach and nearer_calf is none { family } else { none }
 }
 
 fn Fingertip.calf_under(self, now: Tick) -> Int? {

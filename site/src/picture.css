@@ -17,7 +17,7 @@ svg {
   -webkit-tap-highlight-color: transparent;
 }
 
-svg.over-calf { cursor: pointer; }
+svg.over-target { cursor: pointer; }
 svg.held { cursor: grabbing; }
 
 /* The frame hears the pointer, which spares the browser from testing a thousand shapes. */

@@ -6,12 +6,12 @@ import ./day { Tick, minute }
 import ./family { Family }
 import ./fences { Fences }
 import ./following
-import ./ground { pen_at }
 import ./hand
 import ./herd
 import ./invitation { Invitation }
 import ./light { Glow, Shadows }
-import ./point { Point, units }
+import ./pen_name
+import ./point { Point }
 import ./reindeer { BoldFamily, Calves, CloseHerd, Herd }
 import ./stains { Petals, Storm, Veil }
 import ./sun { Sun }
@@ -32,7 +32,7 @@ pub view Picture() {
       aria-label="The herd, seen from above"
       class.close={following.is_close}
       class.held={hand.is_holding}
-      class.over-calf={hand.hovered_calf is not none}
+      class.over-target={hand.hovered is not :snow}
       on.pointerleave={hand.leave()}
       on.pointerdown={hand.press(event)}
       on.pointermove={hand.move(event)}
@@ -72,7 +72,7 @@ view Ground(now: Tick, tally: Tally, sun: Sun) {
     <Storm tally={tally}/>
     <Weather now={now}/>
     if following.is_close { <HerdBreath now={now} lens={@lens}/> }
-    if hand.hovered_calf is some(calf) {
+    if hand.hovered is :calf(calf) {
       <g style.--thinning={@thinning}>
         <Halo at={Point.of(herd.pairs[calf].calf_spot_at(now))} radius={10.0}/>
       </g>
@@ -95,8 +95,7 @@ view Ground(now: Tick, tally: Tally, sun: Sun) {
 
 // A name lies across its pen's tip, whichever way up is easier to read.
 view PenName(family: Family, now: Tick) {
-  live distance = units(pen_at(family, now).tip()) * camera.zoom_at(now) + 20.0
-  live at = Point.toward(F64(family.gate_degrees)) * @distance
+  live at = pen_name.middle(family, now)
   live tilt = (family.gate_degrees + 90) % 180 - 90
 
   <text class="{family.name}" transform="translate({@at.coordinates()}) rotate({@tilt})">
