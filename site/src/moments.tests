@@ -3,7 +3,7 @@ import test_tabs { BrowserTab, css, open_tab, wait }
 import ./day { Tick, minute }
 import ./herd
 import ./point { Point }
-import ./reading { attribute, dabs, follow_sleet, numbers, picture, set_minutes }
+import ./reading { attribute, bold_animals, dabs, follow_sleet, numbers, picture, set_minutes }
 
 with test_tabs
 
@@ -117,13 +117,14 @@ fn drag(tab: BrowserTab, degrees_a_move: F64) {
   }
 }
 
-type Watching = the_herd | a_calf | up_close
+type Watching = the_herd | a_family | a_calf | up_close
 
 fn open_watching(watching: Watching) -> BrowserTab {
   tab = open_tab("/")
   tab.set_frame_rate(5)
   set_minutes(tab, 190)
-  if watching is not :the_herd { tab.click("Follow a calf") }
+  if watching is :a_family { tab.click("Tarn") }
+  if watching is :a_calf | :up_close { tab.click("Follow a calf") }
   if watching is :up_close { tab.click("Look closer") }
   wait(1s)
   tab
@@ -173,10 +174,10 @@ fn words_and_trails(tab: BrowserTab) -> List<Text> {
 
 test "a moment looks the same in the midst of a stir, a flick, Play or Wind back as it does at rest" {
   set_time_limit(120s)
-  var looks = List<(List<Text>, List<(Point, Text)>, List<Text>)>()
+  var looks = List<(List<Text>, List<(Point, Text)>, List<Text>, List<Point>)>()
   each(Way.all).compare(each(Watching.all), (tab, _) => {
     (_, animals, layers) = drawing(tab)
-    looks.push((words_and_trails(tab), animals, layers))
+    looks.push((words_and_trails(tab), animals, layers, bold_animals(tab)))
   })
 
   expect looks[0] == looks[1]

@@ -2,6 +2,7 @@
 import test_tabs { BoundingBox, css, open_tab, wait }
 import ./camera
 import ./day { minute }
+import ./family { Family }
 import ./herd
 import ./point { Point }
 import ./reading { attribute, in_frame, numbers, picture, set_minutes }
@@ -84,6 +85,39 @@ fn photograph_closely(calf: Int, minutes: Int) -> Text {
   wide_unit = camera.zoom_at(now) * frame.width / (2.0 * camera.reach) * pixel_ratio
   pixels = spots.map(spot => pixel(in_frame(tab, spot), frame)) + strands
   "{frame.x * pixel_ratio} {wide_unit} {pixels.map(at => at.coordinates()).join(" ")}"
+}
+
+// Saves FAMILY-before.png, FAMILY-picked.png and FAMILY-after.png, for test/picked.py. It returns
+// the frame's edges. Then for each animal that has no other on it, it returns the family, whether
+// it's grown, the paint that the rules give it, and the pixels of its middle and of its flank.
+fn photograph_picked(family: Family, minutes: Int) -> Text {
+  tab = open_tab("/")
+  tab.resize(1440, 900, pixel_ratio: pixel_ratio)
+  set_minutes(tab, minutes)
+  for state in ["before", "picked", "after"] {
+    if state != "before" { tab.click(family.title) }
+    wait(1s)
+    tab.screenshot("{family.name}-{state}")
+  }
+
+  (now, frame) = (minutes * minute, tab.bounding_box(picture))
+  zoom = camera.zoom_at(now)
+  spots = herd.animals.map(animal => Point.of(animal.spot_at(now)))
+  corners = [-1.0, 1.0].map(side => pixel(Point { x: side, y: side } * camera.reach, frame))
+  var found: List<Text> = [corners.map(corner => corner.coordinates()).join(" ")]
+  for i, animal in herd.animals {
+    if spots.count(other => other.distance_to(spots[i]) < 14.0) > 1 { continue }
+    kind = match animal {
+      :grown(route) => "{route.family.name} grown 1"
+      :calf(pair) => "{pair.mother.family.name} calf {fraction(pair.paint_at(now))}"
+    }
+
+    flank = spots[i] + Point.toward(reindeer.heading(animal, now) + 90.0) * 2.7
+    places = [spots[i], flank].map(spot => pixel(spot * zoom, frame).coordinates())
+    found.push("{kind} {places.join(" ")}")
+  }
+
+  found.join(";")
 }
 
 fn pixel(point: Point, frame: BoundingBox) -> Point {
