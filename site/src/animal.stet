@@ -16,6 +16,13 @@ pub fn Animal.spot_at(self, now: Tick) -> Spot {
   }
 }
 
+pub fn Animal.family(self) -> Family {
+  match self {
+    :grown(route) => route.family
+    :calf(pair) => pair.mother.family
+  }
+}
+
 // The family whose pen it's in, or none while it's in the corral.
 fn Animal.penned_with(self, now: Tick) -> Family? {
   claim (result is none) == @spot_at(now).is_in_corral()
@@ -63,4 +70,15 @@ pub fn Tally.of(animals: [Animal], now: Tick) -> Tally {
   }
 
   tally
+}
+
+pub spec fn count_circling(animals: [Animal], family: Family, now: Tick) -> Int {
+  animals.count(animal => animal.family() == family and animal.spot_at(now).is_in_corral())
+}
+
+// Those in a pen are all its family's, and the rest of that family are in the corral.
+pub proof fn is_circling_or_home(animals: [Animal], family: Family, now: Tick) {
+  claim animals.count(animal => animal.family() == family)
+    == count_circling(animals, family, now)
+      + animals.count(animal => animal.spot_at(now).is_in_pen(pen_at(family, now)))
 }

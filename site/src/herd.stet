@@ -44,6 +44,16 @@ const counts_each_animal_once: Bool = animals.size == grown.size + pairs.size
   and grown.all(route => animals.count(animal => animal == :grown(route)) == 1)
   and pairs.all(pair => animals.count(animal => animal == :calf(pair)) == 1)
 
+const has_each_head_count: Bool = Family.all.all(family => {
+  animals.count(animal => animal.family() == family) == family.head_count()
+})
+
+pub proof fn has_all_of(family: Family) {
+  claim animals.count(animal => animal.family() == family) == family.head_count()
+
+  prove has_each_head_count
+}
+
 pub proof fn is_whole() {
   claim has_each_mother_once
   claim counts_each_animal_once

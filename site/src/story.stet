@@ -2,7 +2,11 @@
 import ./animal { Tally }
 import ./day { Tick }
 import ./family { Family }
+import ./ground { pen_at }
+import ./herd
 import ./pair { Pair }
+import ./reel { Reel }
+import ./scene { Scene }
 import ./share { whole }
 import ./span { Span }
 
@@ -27,6 +31,21 @@ pub fn of_herd(tally: Tally) -> Text {
 pub fn of_family(family: Family, tally: Tally) -> Text {
   home = tally.in_pen(family)
   "{family.title}: {family.head_count() - home} circling, {home} home."
+}
+
+// The sentence gives how many of the family stand in the corral, and how many stand in its pen.
+pub proof fn tells_where_a_family_stands(family: Family, reel: Reel) {
+  spec circling = animal.count_circling(herd.animals, family, reel.now)
+  spec pen = pen_at(family, reel.now)
+  spec home = herd.animals.count(member => member.spot_at(reel.now).is_in_pen(pen))
+  claim of_family(family, Scene.on(reel).tally)
+    == "{family.title}: {circling} circling, {home} home."
+
+  // Nobody is left out or counted twice.
+  claim circling + home == herd.animals.count(member => member.family() == family)
+
+  herd.has_all_of(family)
+  animal.is_circling_or_home(herd.animals, family, reel.now)
 }
 
 pub fn of_calves(pairs: [Pair], now: Tick) -> Text {
