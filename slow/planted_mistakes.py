@@ -123,6 +123,32 @@ MISTAKES = [
     ("company: the blots stay put while the herd is held",
      "test/either_way_up_close.py",
      ("picture.stet", "<Watercolor now={now}", "<Watercolor now={if hand.is_holding { 0 } else { now }}")),
+    ("picking: the sentence leaves out the calves",
+     "stet prove site/src/story.stet",
+     ("story.stet", "family.head_count() - home", "family.grown - home")),
+    ("picking: calves with no color yet don't stand out",
+     "stet test site/src/reindeer.tests --only agrees",
+     ("reindeer.stet", "pair.mother.family == family)",
+      "pair.mother.family == family and now >= pair.lap_ends())")),
+    ("picking: a calf that stands out is colored before its lap",
+     "test/picked.py",
+     ("reindeer.css", "paint-order: stroke;", "paint-order: stroke; fill: var(--pigment);")),
+    ("picking: the rest of the herd is hidden",
+     "test/picked.py",
+     ("stains.css", "fill-opacity: 0.62", "fill-opacity: 0.95")),
+    ("picking: the family stays put while the herd is held",
+     "test/either_way_picked.py",
+     ("picture.stet", "<BoldFamily family={family} now={now}",
+      "<BoldFamily family={family} now={if hand.is_holding { 0 } else { now }}")),
+    ("picking: a calf nearby comes before a name",
+     "stet test site/src/pen_name.tests --only before",
+     ("hand.stet", "miss / lens.zoom", "@reach / lens.zoom")),
+    ("picking: a name can be touched up close, where it isn't written",
+     "stet test site/src/pen_name.tests --only close",
+     ("hand.stet", "not following.is_close and @name_under", "@name_under")),
+    ("picking: the mother's antlers count as snow",
+     "stet test site/src/reindeer.tests --only anywhere",
+     ("shapes.stet", "min(from_body, from_antlers)", "min(from_body, from_antlers + 9.0)")),
 ]
 
 

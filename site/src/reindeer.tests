@@ -203,6 +203,7 @@ test "up close, a touch anywhere on the mother keeps the pair, unless it's on an
         + Point.toward(facing + part.degrees()) * part.length()
       gaps = herd.pairs.map(other => shapes.distance_from_calf(as_seen_by(:calf(other), at, now)))
       picked = calf_drawn_at(at, 12.0, now, lens, followed) else panic("the pair is let go")
+      expect calf_drawn_at(at, 0.0, now, lens, followed) == picked
       if gaps.any(gap => gap <= 0.0) {
         expect gaps[picked] <= 0.0
         if picked != followed { on_another += 1 }
