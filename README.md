@@ -31,10 +31,10 @@ that gap: at each half hour, it finds all 450 animals drawn where the formulas p
 right family and amount of paint.
 
 The words, the gestures and the layout are only tested too, but for the words about a pair's distance
-(below) and three more exceptions. It's proved that a stroke counts for just as much when it's
-retraced; that a run toward a moment, left to itself, never overshoots it or comes to rest anywhere
-else; and that every calf is said to have its color just when all are fully painted. It isn't proved
-that the page never panics: some indexes, ranges and sums are checked at run time.
+and a picked family (below), and three more exceptions. It's proved that a stroke counts for just as
+much when it's retraced; that a run toward a moment, left to itself, never overshoots it or comes to
+rest anywhere else; and that every calf is said to have its color just when all are fully painted. It
+isn't proved that the page never panics: some indexes, ranges and sums are checked at run time.
 
 ### Any moment looks the same from either direction
 
@@ -43,11 +43,12 @@ that the page never panics: some indexes, ranges and sums are checked at run tim
   chance, and that only the winding waits for frames.
 - **Only tested:** that the views are given that scene, and that they and the styles add no memory of
   their own. A moment is reached from both sides by the keys. Others are caught in the midst of a stir
-  and a flick each way, Play and Wind back, with no calf followed, with one, and up close, and
-  compared with a new page at rest. With a calf followed, the whole picture and the braid are also
-  compared by their pixels, and so they are up close for three of those six ways.
-- The opening hint, the buttons, how close the view is, and the marks on a calf that you point at or
-  follow depend on you as well.
+  and a flick each way, Play and Wind back, with no calf followed, with one, up close, and with a
+  family picked, and compared with a new page at rest. With a calf followed, the whole picture and the
+  braid are also compared by their pixels. So they are for three of those six ways up close, and the
+  picture is for three with a family picked.
+- The opening hint, the buttons, how close the view is, which family is picked, and the marks on a calf
+  that you point at or follow depend on you as well.
 
 ### The corral and the pens add up to the whole herd
 
@@ -114,7 +115,8 @@ that the page never panics: some indexes, ranges and sums are checked at run tim
   torn edge, and that in a tick the square moves, grows or shrinks by under 10 cm.
 - **Only tested:** the rest. Every pair is found drawn about the middle at three times of day. The
   width of a path and a ring, the breath, a calf that's right over its mother, and the clear margin
-  behind the title are read from screenshots.
+  behind the title are read from screenshots. Each of the 60 mothers is touched all around her outline,
+  at one time of day.
 
 ### Just the picked family stands out, and the sentence agrees
 
@@ -127,11 +129,17 @@ that the page never panics: some indexes, ranges and sums are checked at run tim
 - Another name changes the family. The same name, bare snow or Escape ends the picking, and the
   picture is then as it was.
 - Picking a family lets go of any calf, and following any calf ends the picking.
+- **Proved:** at every tick, the sentence gives the number of that family standing in the corral and
+  the number standing in its pen, and those add up to the whole family.
+- **Only tested:** the rest, and that the page shows that sentence. For each family at seven times of
+  day, the bold animals are compared with the ordinary ones and with the sentence. For two families,
+  the bold colors, the calves' outlines and the paling are read from screenshots.
 
 ### The picture and its controls are in sight together
 
 - At 390x800, 844x390 and 1440x900, the picture, the time, the braid, the distance, Play and the calf's
-  buttons all fit in the window. No control moves as the page is used.
+  buttons all fit in the window. No control moves as the page is used, except that in a window under
+  600 pixels wide, the count and its names make way for a followed calf's story.
 - **Only tested,** in those windows with a mouse and with a touch screen, and for moving, in others too.
 
 To see that the checks still bite, run slow/planted_mistakes.py. It plants mistakes in a copy of the
@@ -152,6 +160,9 @@ project, one at a time, and fails if any goes uncaught.
 - Up close, a touch picks the uppermost calf whose body is under it. Failing that, it goes to the
   nearest within 20 pixels, where the followed calf's mother counts as her calf. Any other grown animal
   counts as bare snow, as they all do in the wide view.
+- A touch within 20 pixels of a pen's name counts, unless it's off the name and nearer to a calf. Like
+  any touch on the picture, it stops Play. In the count, a name's whole row can be touched.
+- The opening hint is hidden while a family is picked, as it is while a calf is followed.
 - In a window that's under 600 pixels high and at least 640 wide, the count is below the picture.
 - If your device asks for less motion, nothing moves by itself until you press Play.
 
@@ -165,12 +176,12 @@ since a page test can't see pixels.
 | The rules, with their claims | share, ground, route, pair, animal, reel, scene, span, camera |
 | The day and its cast | day, family, herd, sun, story |
 | The state | winding, hand, following |
-| The picture | picture, point, shapes, reindeer, fences, stains, trails, light, woods, weather, invitation |
+| The picture | picture, point, shapes, reindeer, fences, pen_name, stains, trails, light, woods, weather, invitation |
 | The picture up close | watercolor, breath |
 | The page around it | app, clock_panel, tally_panel, calf_panel, braid |
 
 Of Stet's own parts it uses the look, icons, widgets/shortcuts and extra/gestures. It leaves out
 extra/zoomable, because a drag here stirs and so can't also pan, and the close view is set by the pair
 and not by hand; widgets/range_slider, because the braid sets one time and not a range; and
-extra/data_table, because the count is a key to the colors, in a fixed order, with nothing to sort or
-select.
+extra/data_table, because the count is a key to the colors, in a fixed order, with nothing to sort,
+and a plain button does for picking a family.
