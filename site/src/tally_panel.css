@@ -31,6 +31,7 @@ button, button:enabled:hover {
   min-height: 0;
   padding: 0;
   border: 0;
+  border-radius: 0.2rem;
   background: none;
   text-decoration: underline dotted var(--pigment);
   text-underline-offset: 0.2em;
