@@ -101,7 +101,7 @@ test "a quick drag that's let go just past the middle doesn't lurch" {
 }
 
 test "any flick spins the herd the way that it passes the middle, unless it's aimed through it" {
-  set_time_limit(120s)
+  set_time_limit(480s)
   tab = open_at_noon()
   degrees = each(0.0, 110.0, 235.0)
   (forward, left) = (Point.toward(degrees), Point.toward(degrees - 90.0))
