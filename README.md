@@ -22,33 +22,34 @@ in Chromium.
 
 ## The rules that it keeps
 
-Nothing is simulated. An animal's place is a formula of the time, and the day has 360,000 ticks. The
-proofs cover every tick, and any route or pair that the types allow. They treat an animal as a
-point. Dabs overlap one another, and the faint wash behind one may brush over a fence.
+Nothing is simulated. An animal's place is a formula of the time, which is counted in ticks, a
+thousand to each minute on the clock. The proofs cover every animal at every tick. They treat an
+animal as a point, so dabs overlap one another, and the faint wash behind one may brush over a fence.
 
-**Every proof stops short of the drawing,** since no claim can say what a view shows. A test bridges
-that gap: at each half hour, it finds all 450 animals drawn where the formulas put them, with the
-right family and amount of paint.
+**Every proof stops short of the drawing.** What the page shows is only tested. At each half hour, a
+test finds all 450 animals drawn where the formulas put them, with the right family and amount of
+paint.
 
-The words, the gestures and the layout are only tested too, but for the words about a pair's distance
-and a picked family (below), and three more exceptions. It's proved that a stroke counts for just as
-much when it's retraced; that a run toward a moment, left to itself, never overshoots it or comes to
-rest anywhere else; and that every calf is said to have its color just when all are fully painted. It
-isn't proved that the page never panics: some indexes, ranges and sums are checked at run time.
+The words, the gestures and the layout are only tested too, except where a rule below says
+"Proved". Nor is it proved that the page never stops with an error.
 
 ### Any moment looks the same from either direction
 
-- **Proved:** the scene, which is the time, the count and the sun, follows from the tick alone,
-  however the day is moving. The compiler also checks that the page uses no clock, timer or unseeded
-  chance, and that only the winding waits for frames.
-- **Only tested:** that the views are given that scene, and that they and the styles add no memory of
-  their own. A moment is reached from both sides by the keys. Others are caught in the midst of a stir
-  and a flick each way, Play and Wind back, with no calf followed, with one, up close, and with a
-  family picked, and compared with a new page at rest. With a calf followed, the whole picture and the
-  braid are also compared by their pixels. So they are for three of those six ways up close, and the
-  picture is for three with a family picked.
+- A moment is one tick. The clock shows only minutes, so two moments that both read 11:34 can differ.
+- **Proved:** the time, the count and the sun depend on the tick alone, however the day is moving.
+  The page's code never asks for the real time, or for chance that could differ between visits.
+- **Only tested:** that the picture is the same. Moments are caught during a stir and a flick each way,
+  Play and Wind back, and compared with a new page at rest. That's done for the whole herd, a followed
+  calf, the close view and a picked family, and some of them are compared by their pixels.
 - The opening hint, the buttons, how close the view is, which family is picked, and the marks on a calf
   that you point at or follow depend on you as well.
+
+### Winding goes where you send it
+
+- **Proved:** a stroke counts for just as much when it's retraced. When the day is running toward a
+  moment, as it is for Play or Wind back, it never overshoots, or comes to rest anywhere else by itself.
+- **Only tested:** how far your drag winds the day, and that each button aims for the right moment and
+  gets there.
 
 ### The corral and the pens add up to the whole herd
 
@@ -58,9 +59,9 @@ isn't proved that the page never panics: some indexes, ranges and sums are check
 
 ### Animals pass only through gates
 
-- **Proved:** an animal is always in the corral or in its own family's pen. When it changes between
-  them from one tick to the next, it's in that family's gateway at both. It never jumps: in a tick it
-  moves at most 5 cm in or out, and an eighth of a degree around.
+- **Proved:** an animal is always in the corral or in its own family's pen. It goes from one to the
+  other only through that family's gateway. It never jumps: in a tick it moves at most 5 cm toward or
+  away from the corral's middle, and an eighth of a degree around it.
 - **Only tested:** that the fences in those proofs are the ones that are drawn. At every minute, each
   grown animal is seen within the drawn fences, and it crosses once, between its own gateposts. Each
   calf is watched for the four minutes around its crossing. At every minute, a grown animal's whole
@@ -69,19 +70,18 @@ isn't proved that the page never panics: some indexes, ranges and sums are check
 ### Every calf ends in its mother's pen
 
 - **Proved:** both are in the corral at dawn and in her family's pen at dusk, and they leave on the
-  same tick. Each calf has a mother of its own in the page's herd, which the build works out by going
-  through all of it.
-- **Proved:** from their meeting until dusk, the two are within a meter in or out. Around, they're
-  within 2.5 degrees in the corral, 8.5 for their first 11 minutes in the pen, and 4 after that.
-- **Only tested:** that the page's 60 pairs stay within two meters in their pens, where those angles
-  would allow several.
+  same tick. Each of the 60 calves has a mother of its own in the herd.
+- **Proved:** once they've met, a calf in the corral stays beside its mother: at most a meter to her
+  side, and a meter ahead or behind.
+- **Only tested:** that they stay within two meters in their pen. There the proof allows several.
 
 ### A calf takes on color only after a lap beside its mother
 
-- **Proved:** a calf with any color has already gone a full turn, within a meter across and 2.5 degrees
-  along of its mother at every tick. It's unpainted at dawn, never loses color as the day goes on, and
-  is fully painted by the time it leaves the corral.
-- **Only tested:** that it looks so. Each calf is drawn bare in the last minute of its lap, and tinted
+- **Proved:** a calf with any color has already run a full lap, beside its mother all the way. It's
+  unpainted at dawn, never loses color as the day goes on, and is fully painted by the time it leaves
+  the corral.
+- **Proved:** the words say that every calf has its color once all are fully painted, and never before.
+- **Only tested:** how the calves look. Each is drawn bare in the last minute of its lap, and tinted
   in the next. One from each family is watched all the way around, beside one drawn animal. The
   calves' colors are read from screenshots at four times of day, and their mothers' at dusk.
 
@@ -109,8 +109,8 @@ isn't proved that the page never panics: some indexes, ranges and sums are check
   nor its ring hides the other. Nothing on the ground passes behind the page's words.
 - Going on to another calf stays close. Letting go in any way returns to the wide view.
 - A touch on the followed calf's mother keeps the pair, unless another calf's body is under it.
-- **Proved:** for any two spots within 100 m of the corral's middle, the square has that middle and
-  that width, and both spots are at least 7 m inside it.
+- **Proved:** given where the two stand, anywhere within 100 m of the corral's middle, the square is
+  centered between them, has that width, and holds both at least 7 m inside its edges.
 - **Only tested,** but at every tick for all 60 pairs: that they stand 7 m inside even the picture's
   torn edge, and that in a tick the square moves, grows or shrinks by under 10 cm.
 - **Only tested:** the rest. Every pair is found drawn about the middle at three times of day. The
