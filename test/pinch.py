@@ -50,3 +50,21 @@ with open_page(390, 800, is_phone=True) as tab:
     time.sleep(0.5)
     tab.fingers("End")
     expect_clock(tab, "14:36")
+
+# Whatever the page is zoomed in on, a pinch there gets the whole of it back.
+for width, height in [(390, 800), (844, 390)]:
+    with open_page(width, height, is_phone=True) as tab:
+        tab.run("setMinutes(150); button('Follow a calf').click()")
+        parts = "all('main *').filter(part => !part.parentElement.closest('svg'))"
+        blocking = tab.run(f"""
+            return {parts}
+                .filter(part => !/auto|manipulation|pinch-zoom/.test(getComputedStyle(part).touchAction))
+                .map(part => part.getAttribute("aria-label") ?? part.tagName);
+        """)
+        assert not blocking, f"A pinch can't zoom on {blocking}."
+
+        for part in ["header", ".picture", ".caption", ".braid", ".stage", "dl"]:
+            tab.run(f"one('{part}').scrollIntoView({{block: 'center'}})")
+            middle = tab.middle(f"one('{part}')")
+            assert pinch(tab, middle, 15, 80) > 2, f"At {width}x{height}, {part} doesn't zoom in."
+            assert pinch(tab, middle, 80, 5) == 1, f"At {width}x{height}, {part} doesn't zoom out."

@@ -1,5 +1,9 @@
+import random
 import test_tabs { BrowserTab, css, open_tab, wait }
-import ./reading { attribute, follow_sleet, picture, set_minutes, time_shown }
+import ./reading {
+  attribute, calf_numbered, follow_sleet, picture, position, position_in_frame, set_minutes,
+  time_shown,
+}
 
 with test_tabs
 
@@ -133,6 +137,53 @@ test "a second finger is ignored, and an interrupted stir stays where it was" {
   tab.finger_down(picture, 300.0, 0.0)
   tab.finger_move(picture, 0.0, 300.0)
   expect time_shown(tab) == "12:13" and tab.count(css(".held")) == 1
+}
+
+// The time to the tick, and whatever is picked or followed.
+fn state_of(tab: BrowserTab) -> (Text, List<Text>) {
+  (attribute(tab, ".daylight", "style"), tab.texts(css(".caption, h2, .closer")))
+}
+
+test "from when a second finger lands until all have lifted, nothing is wound, spun, picked or let go" {
+  set_time_limit(240s)
+  tab = open_at_noon()
+  subject = each("Tarn", "Follow a calf")
+  tab.click(subject)
+  var rng = random.new(subject.size)
+  for round in 0..12 {
+    // A finger lands on a calf, a name or bare snow, or on the words beside the picture.
+    places: List<(Text, Point)> = [
+      (picture, position_in_frame(tab, calf_numbered(rng.below(60)))),
+      (picture, position(tab, "text.heather")),
+      (picture, Point { x: -300.0, y: 400.0 }),
+      (css("h1"), Point { x: 20.0, y: 20.0 }),
+    ]
+
+    (first, second) = (places[round % 4], places[(round % 4 + 1 + round / 4) % 4])
+    tab.finger_down(first.0, first.1.x, first.1.y)
+    if first.0 == picture and rng.chance(0.3) { tab.finger_move(picture, 0.0, -300.0) }
+    tab.finger_down(second.0, second.1.x, second.1.y, finger: 2)
+    before = state_of(tab)
+
+    // Each step moves a finger, lifts one, or lands a third.
+    var down: List<Int> = [1, 2]
+    while not down.is_empty() {
+      (chosen, at) = (rng.below(down.size), Point.toward(360.0 * rng.float()) * 100.0)
+      match rng.below(5) {
+        0 => tab.finger_move(picture, at.x, at.y, finger: down[chosen])
+        1 if not down.has(3) => {
+          tab.finger_down(picture, at.x, at.y, finger: 3)
+          down.push(3)
+        }
+        else => tab.finger_up(finger: down.remove(chosen))
+      }
+
+      expect state_of(tab) == before
+    }
+
+    wait(1s)
+    expect state_of(tab) == before and tab.count(css(".held")) == 0
+  }
 }
 
 // If a menu opens during a drag, it takes the button's release, and this is all that the page
