@@ -11,6 +11,7 @@ of a flower. The families are invented, and their colors stand in for earmarks.
 - **Their braid** shows how far apart the two are, all day. Press it or drag along it to go to a minute.
 - **Look closer** brings the view down to the pair, and **See it all** goes back.
 - **Touch a family's name,** in the count or at its pen, to pick its animals out of the gray.
+- **Pinch** anywhere to zoom the page, on the picture as on the words.
 - The slider, the buttons and the keys ←, →, Home and End also move through the day.
 
 It's HTML and SVG, written in Stet. Stet's pages are experimental, and this one has only been tried
@@ -50,6 +51,13 @@ The words, the gestures and the layout are only tested too, except where a rule 
   moment, as it is for Play or Wind back, it never overshoots, or comes to rest anywhere else by itself.
 - **Only tested:** how far your drag winds the day, and that each button aims for the right moment and
   gets there.
+
+### No gesture leaves you unable to get back to the controls
+
+- Two fingers zoom the page, on the picture and the braid too. From when a second finger lands, on them
+  or beside them, until all have lifted, nothing is wound, spun, picked or let go. One finger stirs.
+- **Only tested,** on an emulated phone: each part of the page is zoomed in on and out of, and drawn
+  gestures of two and three fingers leave the day as it was.
 
 ### The corral and the pens add up to the whole herd
 

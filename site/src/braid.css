@@ -1,4 +1,9 @@
-.braid { cursor: ew-resize; touch-action: none; user-select: none; -webkit-user-select: none; }
+.braid {
+  cursor: ew-resize;
+  touch-action: pinch-zoom;
+  user-select: none;
+  -webkit-user-select: none;
+}
 
 .braid > svg {
   display: block;

@@ -23,11 +23,11 @@ pub view Braid(pair: Pair, now: Tick) {
   fn press(event: PointerEvent) {
     if not hand.can_take_hold(event, @holder) { return }
     @holder = event.id
-    drag(event)
+    go_to(event)
   }
 
   fn drag(event: PointerEvent) {
-    if @holder == event.id { winding.jump_to(nearest_minute(event.x / event.width)) }
+    if @holder == event.id and not hand.is_pinching { go_to(event) }
   }
 
   fn lift(event: PointerEvent) {
@@ -94,6 +94,8 @@ fn strand(depths: [F64]) -> List<Text> {
     step => "{F64(step * stride) / F64(minute)} {depths[step].to_fixed(1)}",
   )
 }
+
+fn go_to(event: PointerEvent) { winding.jump_to(nearest_minute(event.x / event.width)) }
 
 // The minute at this fraction of the way along the strip, or at the end that it's beyond.
 fn nearest_minute(along: F64) -> Tick {

@@ -1,6 +1,8 @@
 import test_tabs { BrowserTab, css, open_tab, wait }
 import ./herd
-import ./reading { attribute, follow_sleet, numbers, points, position, set_minutes, time_shown }
+import ./reading {
+  attribute, follow_sleet, numbers, picture, points, position, set_minutes, time_shown,
+}
 
 with test_tabs
 
@@ -127,17 +129,24 @@ test "however a press on the braid ends, the bare pointer no longer moves the da
   expect time_shown(tab) == "10:00"
 }
 
-test "a finger drags along the braid, and a second finger and a right click are ignored" {
+test "a finger drags along the braid until a second one lands, and a right click is ignored" {
   tab = open_tab("/")
   follow_sleet(tab)
   tab.right_click(braid)
   expect time_shown(tab) == "11:30"
 
   tab.finger_down(braid, pixels_to(tab, 60.0), 30.0)
-  tab.finger_down(braid, pixels_to(tab, 300.0), 30.0, finger: 2)
-  tab.finger_move(braid, pixels_to(tab, 330.0), 30.0, finger: 2)
-  tab.finger_up(finger: 2)
   expect time_shown(tab) == "10:00"
   tab.finger_move(braid, pixels_to(tab, 120.0), -60.0)
   expect time_shown(tab) == "11:00"
+
+  tab.finger_down(each(braid, picture), pixels_to(tab, 300.0), 30.0, finger: 2)
+  tab.finger_move(braid, pixels_to(tab, 330.0), 30.0, finger: 2)
+  tab.finger_up(finger: 2)
+  tab.finger_move(braid, pixels_to(tab, 200.0), 30.0)
+  tab.finger_up()
+  expect time_shown(tab) == "11:00"
+
+  tab.tap(braid)
+  expect time_shown(tab) == "12:00"
 }

@@ -1,4 +1,5 @@
 // What the pointer does to the picture.
+import browser
 import extra/gestures { Flick, Motion, Pointers }
 import ./camera { Camera }
 import ./day { Tick }
@@ -24,8 +25,11 @@ var pointers = Pointers()
 var flick = Flick()
 var hovering: Fingertip? = none
 
-// The pointer that holds the herd. Any others are ignored until it lets go.
+// The pointer that holds the herd, until it lets go or a pinch begins. Any others are ignored.
 var holder: Int? = none
+
+// The latest press was by a second finger, so the gesture is the browser's, to zoom with.
+pub var is_pinching = false
 
 pub var has_stirred = false
 pub live is_holding = @holder is not none
@@ -34,7 +38,21 @@ pub live hovered: Target = if @hovering is some(tip) { tip.target(winding.now) }
 
 // A press that opens a menu, as Ctrl and a click does on a Mac, may never be reported as lifted.
 pub fn can_take_hold(event: PointerEvent, held_by: Int?) -> Bool {
-  event.button == 0 and not event.ctrl and (held_by is none or held_by == event.id)
+  is_free = held_by is none or held_by == event.id
+  is_free and event.button == 0 and not event.ctrl and not joins_a_finger(event)
+}
+
+// A finger is primary only if no other was down as it landed, anywhere on the screen.
+fn joins_a_finger(event: PointerEvent) -> Bool {
+  event.touch and browser.event_of(event.handle)?.as<browser.PointerEvent>()?.is_primary == false
+}
+
+// This hears of every press on the page, since either finger of a pinch may be off the picture.
+pub fn watch_for_pinch(event: PointerEvent) {
+  @is_pinching = joins_a_finger(event)
+  if not @is_pinching { return }
+  @holder = none
+  @pointers = Pointers()
 }
 
 pub fn press(event: PointerEvent) {
@@ -46,7 +64,7 @@ pub fn press(event: PointerEvent) {
 }
 
 pub fn move(event: PointerEvent) {
-  if not @is_holding { @hovering = Fingertip.of(event) }
+  if not @is_holding and not event.touch { @hovering = Fingertip.of(event) }
   if @holder != event.id { return }
   motion = @pointers.move(event) else return
   @hovering = none

@@ -123,13 +123,16 @@ test "any flick spins the herd the way that it passes the middle, unless it's ai
   }
 }
 
-test "a second finger is ignored, and an interrupted stir stays where it was" {
+test "a stir that's interrupted, by the device or by a second finger, stays where it was" {
   tab = open_at_noon()
   tab.finger_down(picture, 0.0, -300.0)
-  tab.finger_down(picture, -300.0, 0.0, finger: 2)
-  tab.finger_move(picture, 0.0, 300.0, finger: 2)
-  tab.finger_up(finger: 2)
   tab.finger_move(picture, 300.0, -300.0)
+  if each(false, true) {
+    tab.finger_down(picture, -300.0, 0.0, finger: 2)
+    tab.finger_up(finger: 2)
+    tab.finger_move(picture, 0.0, 300.0)
+  }
+
   tab.cancel_touch()
   wait(1s)
   expect time_shown(tab) == "12:04" and tab.count(css(".held")) == 0

@@ -11,7 +11,7 @@ svg {
   stroke-linecap: round;
   stroke-linejoin: round;
   cursor: grab;
-  touch-action: none;
+  touch-action: pinch-zoom;
   user-select: none;
   -webkit-user-select: none;
   -webkit-tap-highlight-color: transparent;

@@ -83,7 +83,8 @@ class Tab:
 
     def fingers(self, change, *places):
         """Starts, moves or ends a touch. The places are those of all the fingers that are down."""
-        points = [{"id": i, "x": at.real, "y": at.imag} for i, at in enumerate(places)]
+        zoom = self.run("return visualViewport.scale")
+        points = [{"id": i, "x": at.real / zoom, "y": at.imag / zoom} for i, at in enumerate(places)]
         self.call("Input.dispatchTouchEvent", type=f"touch{change}", touchPoints=points)
         self.run("await drawn()")
 
