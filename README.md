@@ -96,7 +96,19 @@ The words, the gestures and the layout are only tested too, except where a rule 
 ### Touching a calf shows the pair's paths
 
 - **Only tested:** both paths of all 60 pairs are read back, point by point, at three times of day.
-  A touch picks the calf that's under it, in a phone's window and in a large one.
+
+### A touch acts on the animal that's drawn under it
+
+- One rule serves both views. A calf under the touch comes first: the followed one, or else the
+  uppermost. Next, the followed calf's mother keeps the pair. Failing that, the nearest within 20 pixels
+  counts, with that mother standing for her calf. Any other grown animal counts as bare snow.
+- It goes by each shape as it's drawn, up to the middle of the line around it. A ring is no part of an
+  animal. A picked family's calves are drawn over the others, and so are uppermost.
+- A touch on a pen's name comes before all that. So does one within 20 pixels of the name, unless a
+  calf or the followed calf's mother is nearer.
+- So a touch on a calf that overlaps no other, and no pen's name, follows that calf.
+- **Only tested:** some 700 touches on and around the animals, in a phone's window and a large one, are
+  compared with what the browser says is under them. At every minute, no calf reaches a name.
 
 ### The braid and the words agree with where the two are drawn
 
@@ -116,7 +128,6 @@ The words, the gestures and the layout are only tested too, except where a rule 
 - Each path is its last 20 minutes. Paths and rings are as thin as in the wide view, and neither animal
   nor its ring hides the other. Nothing on the ground passes behind the page's words.
 - Going on to another calf stays close. Letting go in any way returns to the wide view.
-- A touch on the followed calf's mother keeps the pair, unless another calf's body is under it.
 - **Proved:** given where the two stand, anywhere within 100 m of the corral's middle, the square is
   centered between them, has that width, and holds both at least 7 m inside its edges.
 - **Only tested,** but at every tick for all 60 pairs: that they stand 7 m inside even the picture's
@@ -165,11 +176,8 @@ project, one at a time, and fails if any goes uncaught.
 - The braid is as tall as the corral is wide. Its strands never cross, since the gap is the distance.
 - Up close, the sun's disc, the pens' names and the tracks in the snow are left out. Washes are blots
   that stay where they're laid, and the pair and one grown animal in nine are seen to breathe.
-- Up close, a touch picks the uppermost calf whose body is under it. Failing that, it goes to the
-  nearest within 20 pixels, where the followed calf's mother counts as her calf. Any other grown animal
-  counts as bare snow, as they all do in the wide view.
-- A touch within 20 pixels of a pen's name counts, unless it's off the name and nearer to a calf. Like
-  any touch on the picture, it stops Play. In the count, a name's whole row can be touched.
+- Like any touch on the picture, one on a pen's name stops Play. In the count, a name's whole row can
+  be touched.
 - The opening hint is hidden while a family is picked, as it is while a calf is followed.
 - In a window that's under 600 pixels high and at least 640 wide, the count is below the picture.
 - If your device asks for less motion, nothing moves by itself until you press Play.
@@ -184,7 +192,7 @@ since a page test can't see pixels.
 | The rules, with their claims | share, ground, route, pair, animal, reel, scene, span, camera |
 | The day and its cast | day, family, herd, sun, story |
 | The state | winding, hand, following |
-| The picture | picture, point, shapes, reindeer, fences, pen_name, stains, trails, light, woods, weather, invitation |
+| The picture | picture, point, shapes, outline, reindeer, fences, pen_name, stains, trails, light, woods, weather, invitation |
 | The picture up close | watercolor, breath |
 | The page around it | app, clock_panel, tally_panel, calf_panel, braid |
 

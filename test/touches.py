@@ -67,10 +67,12 @@ const isInPicture = at => Math.min(at.x - square.left, square.right - at.x,
 const calvesInPicture = () => all(".calves .calf").filter(calf => isInPicture(onScreen(calf, 0, 0)));
 
 // Each calf that has a later one on top of it.
-const covered = () => calvesInPicture().filter((calf, i, calves) => calves.slice(i + 1).some(other => {
-  const {x, y} = within(calf, onScreen(other, 0, 0));
-  return Math.hypot(x, y / 2) < 3;
-}));
+function covered() {
+  const calves = calvesInPicture(), unit = one(".ground").getScreenCTM().a;
+  const middles = calves.map(calf => onScreen(calf, 0, 0));
+  return calves.filter((_, i) => middles.slice(i + 1).some(other =>
+    Math.hypot(other.x - middles[i].x, other.y - middles[i].y) < 4 * unit));
+}
 
 function somewhere(hard) {
   const names = [...frame.querySelectorAll("text")], mother = one(".trails .mother");

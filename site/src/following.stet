@@ -7,9 +7,9 @@ import ./span { Span }
 import ./winding
 
 // The calf is given by its place in herd.pairs. With no calf, there's nothing to be close to.
-type Subject = whole_herd | calf(index: Int, is_close: Bool) | family(Family)
+pub type Subject = whole_herd | calf(index: Int, is_close: Bool) | family(Family)
 
-var subject = Subject.whole_herd
+pub var subject = Subject.whole_herd
 
 pub live has_subject = @subject is not :whole_herd
 pub live picked_family: Family? = if @subject is :family(family) { family } else { none }

@@ -1,11 +1,10 @@
 // What the pointer does to the picture.
 import browser
 import extra/gestures { Flick, Motion, Pointers }
-import ./camera { Camera }
+import ./camera
 import ./day { Tick }
 import ./family { Family }
 import ./following
-import ./herd
 import ./pen_name
 import ./point { Point }
 import ./reel { speed_flicked, ticks_stirred }
@@ -109,19 +108,14 @@ fn Fingertip.target(self, now: Tick) -> Target {
 fn Fingertip.name_under(self, now: Tick) -> Family? {
   family = try Family.all.min_by(family => pen_name.distance(@at, family, now))
   miss = pen_name.distance(@at, family, now)
-  lens = Camera.wide(now)
-  nearer_calf = herd.calf_near(lens.ground_under(@at), miss / lens.zoom, now)
-  if miss <= @reach and nearer_calf is none { family } else { none }
+  if miss > @reach { return none }
+  nearer_calf = Fingertip { at: @at, reach: miss }.calf_under(now)
+  if nearer_calf is none { family } else { none }
 }
 
 fn Fingertip.calf_under(self, now: Tick) -> Int? {
   lens = following.camera_now
-  (point, reach) = (lens.ground_under(@at), @reach / lens.zoom)
-  if following.is_close and following.followed_calf is some(followed) {
-    return reindeer.calf_drawn_at(point, reach, now, lens, followed)
-  }
-
-  herd.calf_near(point, reach, now)
+  reindeer.calf_drawn_at(lens.ground_under(@at), @reach / lens.zoom, now, lens, following.subject)
 }
 
 // How far the day is wound by a stroke of so many pixels, which ends at the event.

@@ -1,11 +1,10 @@
 // The herd that the page shows. It's drawn from a fixed seed, so every visitor sees the same day.
 import random
 import ./animal { Animal }
-import ./day { Tick, dusk, minute }
+import ./day { dusk, minute }
 import ./family { Family }
 import ./ground { degree }
 import ./pair { Pair }
-import ./point { Point }
 import ./route { Departure, Route, drift_time }
 import ./share { mix, whole }
 
@@ -58,13 +57,6 @@ pub proof fn is_whole() {
   claim has_each_mother_once
   claim counts_each_animal_once
   claim animals.size == 450 and pairs.size == 60
-}
-
-// The place in `pairs` of the calf that's nearest to a point, if any is within reach.
-pub fn calf_near(point: Point, reach: F64, now: Tick) -> Int? {
-  distances = pairs.map(pair => Point.of(pair.calf_spot_at(now)).distance_to(point))
-  nearest = try distances.min()
-  if nearest <= reach { distances.find(nearest) } else { none }
 }
 
 fn Herd.gather(seed: Int) -> Herd {

@@ -1,6 +1,7 @@
 import ./animal { Tally }
-import ./day { dawn }
+import ./day { Tick, dawn }
 import ./ground { full_turn }
+import ./point { Point }
 
 test "there are 450 reindeer, and 60 are calves that each have their own name and mother" {
   expect animals.size == 450 and pairs.size == 60

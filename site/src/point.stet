@@ -23,6 +23,13 @@ pub fn Point.degrees(self) -> F64 { @x.atan2(-@y).to_degrees() }
 
 pub fn Point.length(self) -> F64 { (@x * @x + @y * @y).sqrt() }
 pub fn Point.distance_to(self, other: Point) -> F64 { (self - other).length() }
+pub fn Point.dot(self, other: Point) -> F64 { @x * other.x + @y * other.y }
+
+pub fn Point.round_to(self, places: Int) -> Point {
+  require 0 <= places <= 15
+
+  Point { x: @x.round_to(places), y: @y.round_to(places) }
+}
 
 // How far the origin lies to the right of a step from this point, times the step's length.
 pub fn Point.cross(self, step: Point) -> F64 { @x * step.y - @y * step.x }

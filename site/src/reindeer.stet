@@ -4,6 +4,7 @@ import ./animal { Animal }
 import ./camera { Camera }
 import ./day { Tick, dawn, dusk }
 import ./family { Family }
+import ./following { Subject }
 import ./ground { Spot, full_turn }
 import ./herd
 import ./pair { Pair }
@@ -93,44 +94,67 @@ pub view Calf(pair: Pair, now: Tick, is_close: Bool = false) {
   <path
     class="calf {pair.mother.family.name}"
     d={if is_close { shapes.close_calf[..] } else { shapes.calf }}
-    transform={if is_close { close_placement(:calf(pair), now) } else { placement(pair, now) }}
+    transform={Pose.of(:calf(pair), now, is_close).transform()}
     style.--paint={@paint}
   />
 }
 
-fn placement(pair: Pair, now: Tick) -> Text {
-  at = Point.of(pair.calf_spot_at(now))
-  "translate({at.coordinates()}) rotate({heading(:calf(pair), now).to_fixed(0)})"
+// Where an animal is drawn, and which way it faces. Up close, that's ten times as fine.
+data Pose { at: Point, degrees: F64 }
+
+fn Pose.of(animal: Animal, now: Tick, is_close: Bool) -> Pose {
+  places = if is_close { 1 } else { 0 }
+  Pose {
+    at: Point.of(animal.spot_at(now)).round_to(places + 1),
+    degrees: heading(animal, now).round_to(places),
+  }
 }
+
+fn Pose.transform(self) -> Text { "translate({@at.x} {@at.y}) rotate({@degrees})" }
 
 pub fn close_placement(animal: Animal, now: Tick) -> Text {
-  at = Point.of(animal.spot_at(now))
-  "translate({at.fine_coordinates()}) rotate({heading(animal, now).to_fixed(1)})"
+  Pose.of(animal, now, is_close: true).transform()
 }
 
-// Up close a calf is larger than a fingertip, so a touch goes by its body and not by its middle.
-// This gives the calf that's drawn uppermost at the point, or else the nearest that's within reach.
-// Where no calf's body is, the followed calf's mother counts as her calf.
-pub fn calf_drawn_at(point: Point, reach: F64, now: Tick, lens: Camera, followed: Int) -> Int? {
-  var distances = herd.pairs.map(pair => {
-    if not lens.sees(Point.of(pair.calf_spot_at(now)), shapes.calf_radius) { return F64.infinity() }
-    shapes.distance_from_calf(as_seen_by(:calf(pair), point, now))
+// The calf that a touch on the ground stands for, in either view. That's the nearest shape within
+// reach, where the followed calf's mother counts as her calf.
+pub fn calf_drawn_at(point: Point, reach: F64, now: Tick, lens: Camera, subject: Subject) -> Int? {
+  // A touch may be on several, and then the first of these wins.
+  var shapes_near = List<(Int, Animal)>()
+  for index in calves_from_the_top(subject) {
+    at = Point.of(herd.pairs[index].calf_spot_at(now))
+    if at.distance_to(point) <= reach + shapes.calf_radius and lens.sees(at, shapes.calf_radius) {
+      shapes_near.push((index, :calf(herd.pairs[index])))
+    }
+  }
+
+  if subject is :calf(index, _) { shapes_near.push((index, :grown(herd.pairs[index].mother))) }
+
+  gaps = shapes_near.map(((_, animal)) => gap_to(animal, point, now, subject is :calf(_, true)))
+  nearest = try gaps.min()
+  if nearest <= reach { shapes_near[try gaps.find(nearest)].0 } else { none }
+}
+
+// Later calves are drawn over earlier ones, and the followed one or a picked family's over those.
+fn calves_from_the_top(subject: Subject) -> List<Int> {
+  List.filled_by(herd.pairs.size, index => Int(index)).reversed().sorted_by(index => match subject {
+    :whole_herd => false
+    :calf(followed, _) => index != followed
+    :family(picked) => herd.pairs[index].mother.family != picked
   })
-
-  if distances[followed] <= 0.0 { return followed }
-  if distances.find_last_where(distance => distance <= 0.0) is some(uppermost) { return uppermost }
-
-  mother = Animal.grown(herd.pairs[followed].mother)
-  from_mother = shapes.distance_from_reindeer(as_seen_by(mother, point, now))
-  distances[followed] = min(distances[followed], from_mother)
-  nearest = try distances.min()
-  if nearest <= reach { distances.find(nearest) } else { none }
 }
 
-// Where the point would be if the animal stood at the origin and faced the top, as its shape does.
-fn as_seen_by(animal: Animal, point: Point, now: Tick) -> Point {
-  offset = point - Point.of(animal.spot_at(now))
-  Point.toward(offset.degrees() - heading(animal, now)) * offset.length()
+// How far a point on the ground is from an animal's shape, as that's drawn. It's zero inside.
+fn gap_to(animal: Animal, point: Point, now: Tick, is_close: Bool) -> F64 {
+  pose = Pose.of(animal, now, is_close)
+  offset = point - pose.at
+  unturned = Point.toward(offset.degrees() - pose.degrees) * offset.length()
+  match (animal, is_close) {
+    (:calf(_), false) => shapes.calf_outline.gap_to(unturned)
+    (:calf(_), true) => shapes.close_calf_outline.gap_to(unturned)
+    (:grown(_), false) => shapes.reindeer_outline(heading(animal, now)).gap_to(offset)
+    (:grown(_), true) => shapes.close_reindeer_outline.gap_to(unturned)
+  }
 }
 
 pub fn dab(route: Route, now: Tick) -> Text {

@@ -1,5 +1,6 @@
 import test_tabs { BrowserTab, css, open_tab }
 import ./day { minute }
+import ./pen_name
 import ./reading {
   attribute, bold_animals, bold_calf, calf_numbered, corners, curve_ends, dab_paths, dabs,
   follow_sleet, in_frame, is_inside, meters_across, paint, picture, points, position, sentence,
@@ -161,20 +162,22 @@ test "up close on a phone, Sleet is over 20 pixels long" with test_tabs {
 
 test "where two calves overlap up close, a touch picks the one that's drawn on top" {
   var overlaps = 0
-  for minutes in 0..=360 by 2 {
+  for minutes in 0..=360 {
     now = minutes * minute
     spots = herd.pairs.map(pair => Point.of(pair.calf_spot_at(now)))
     for under, at in spots {
       crowd = List.filled_by(60, i => Int(i)).filter(i => spots[i].distance_to(at) < 8.0)
       [first, over] = crowd else continue
-      if first != under or spots[over].distance_to(at) > 2.0 { continue }
+
+      // At its waist, a calf reaches a little over 16 cm to each side.
+      if first != under or spots[over].distance_to(at) > 1.6 { continue }
 
       // The touch is on the very middle of the lower calf, which is only on top while it's
       // followed.
       lens = Camera { middle: at, zoom: 5.0 }
       stranger = spots.find_where(spot => spot.distance_to(at) > 20.0) else panic("all in a heap")
-      expect calf_drawn_at(at, 4.0, now, lens, stranger) == over
-      expect calf_drawn_at(at, 4.0, now, lens, under) == under
+      expect calf_drawn_at(at, 4.0, now, lens, :calf(stranger, true)) == over
+      expect calf_drawn_at(at, 4.0, now, lens, :calf(under, true)) == under
       overlaps += 1
     }
   }
@@ -182,28 +185,44 @@ test "where two calves overlap up close, a touch picks the one that's drawn on t
   expect overlaps > 5
 }
 
+// A pen's name comes first, but is taken to be a little larger than it is.
+test "no part of a calf is ever where a touch would be on a pen's name" {
+  for minutes in 0..=360 {
+    now = minutes * minute
+    zoom = camera.zoom_at(now)
+    for pair in herd.pairs {
+      at = Point.of(pair.calf_spot_at(now)) * zoom
+      expect Family.all.all(
+        family => pen_name.distance(at, family, now) > shapes.calf_radius * zoom
+      )
+    }
+  }
+}
+
 test "up close, a calf that's out of the picture can't be touched" {
   at = Point.of(herd.pairs[0].calf_spot_at(dusk))
   for (beyond, is_picked) in [(3.0, true), (6.0, false)] {
     lens = Camera { middle: at + Point { x: 100.0 + beyond }, zoom: 5.0 }
-    expect (calf_drawn_at(at + Point { x: beyond }, 8.0, dusk, lens, 59) == 0) == is_picked
+    expect (calf_drawn_at(at + Point { x: beyond }, 8.0, dusk, lens, :calf(59, true)) == 0)
+      == is_picked
   }
 }
 
 test "up close, a touch anywhere on the mother keeps the pair, unless it's on another calf's body" {
   set_time_limit(120s)
-  outline = shapes.close_reindeer.split_text("M0 0").list()[1..].flat_map(part => curve_ends(part))
+  outline =
+    shapes.close_reindeer.split_text("M0 0").list()[1..].flat_map(part => curve_ends("M0 0{part}"))
   var beside_another = 0, on_another = 0
   for followed, pair in herd.pairs {
     now = (followed * 6 + 3) * minute
     lens = Camera.close_on(Span.of(pair, now))
-    facing = heading(:grown(pair.mother), now)
+    pose = Pose.of(:grown(pair.mother), now, is_close: true)
     for part in outline + [Point {}] {
-      at = Point.of(pair.mother.spot_at(now))
-        + Point.toward(facing + part.degrees()) * part.length()
-      gaps = herd.pairs.map(other => shapes.distance_from_calf(as_seen_by(:calf(other), at, now)))
-      picked = calf_drawn_at(at, 12.0, now, lens, followed) else panic("the pair is let go")
-      expect calf_drawn_at(at, 0.0, now, lens, followed) == picked
+      at = pose.at + Point.toward(pose.degrees + part.degrees()) * part.length()
+      gaps = herd.pairs.map(other => gap_to(:calf(other), at, now, is_close: true))
+      picked =
+        calf_drawn_at(at, 12.0, now, lens, :calf(followed, true)) else panic("the pair is let go")
+      expect calf_drawn_at(at, 1e-9, now, lens, :calf(followed, true)) == picked
       if gaps.any(gap => gap <= 0.0) {
         expect gaps[picked] <= 0.0
         if picked != followed { on_another += 1 }
@@ -222,11 +241,11 @@ test "up close, a touch just beside the mother counts, and one that's well away 
   mother = Point.of(sleet.mother.spot_at(now))
   beside = Point.toward(heading(:grown(sleet.mother), now) + 90.0)
   lens = Camera.close_on(Span.of(sleet, now))
-  expect calf_drawn_at(mother + beside * 7.0, 4.0, now, lens, 41) == 41
-  expect calf_drawn_at(mother + beside * 9.0, 4.0, now, lens, 41) is none
+  expect calf_drawn_at(mother + beside * 7.0, 4.0, now, lens, :calf(41, true)) == 41
+  expect calf_drawn_at(mother + beside * 9.0, 4.0, now, lens, :calf(41, true)) is none
 
   // She's only special while her own calf is followed.
-  expect calf_drawn_at(mother, 4.0, now, lens, 40) is none
+  expect calf_drawn_at(mother, 4.0, now, lens, :calf(40, true)) is none
 }
 
 // Each calf's shape, place, color and paint.
