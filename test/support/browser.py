@@ -88,10 +88,10 @@ class Tab:
         self.call("Input.dispatchTouchEvent", type=f"touch{change}", touchPoints=points)
         self.run("await drawn()")
 
-    def screenshot(self, name):
+    def screenshot(self, name, **options):
         Path("tmp/screenshots").mkdir(parents=True, exist_ok=True)
         self.run("await drawn()")
-        png = self.call("Page.captureScreenshot")["data"]
+        png = self.call("Page.captureScreenshot", **options)["data"]
         Path(f"tmp/screenshots/{name}.png").write_bytes(base64.b64decode(png))
 
 
