@@ -4,6 +4,9 @@ import sys
 
 from support.browser import open_page
 from support.pictures import Picture
+from support.ways import NOISE
+
+FAMILIES = ["Cloudberry", "Lingon", "Heather", "Tarn", "Juniper"]
 
 
 def luminance(color):
@@ -44,30 +47,41 @@ def point_at(tab, at, *presses):
     tab.run("await drawn(); await Promise.all(document.getAnimations().map(fade => fade.finished))")
 
 
-FAMILIES = ["Cloudberry", "Lingon", "Heather", "Tarn", "Juniper"]
+def check_theme(tab, theme):
+    """Every name can be read, in the count and at its pen, and just the picked one is marked."""
+    tab.set_media({"forced-colors": "active", "prefers-color-scheme": theme})
+    for picked in ["Tarn", "Cloudberry", None]:
+        point_at(tab, tab.middle(f"button('{picked or 'Cloudberry'}')"), "mousePressed", "mouseReleased")
+        if picked == "Tarn":
+            point_at(tab, 5 + 5j)
 
-faults = []
+        where = f"In a {theme} theme with {picked} picked,"
+        for name in FAMILIES:
+            for part in [f"button('{name}')", f"one('text.{name.lower()}')"]:
+                if (seen := legibility(photograph(tab, part))) < 4.5:
+                    yield f"{where} the contrast of {part} is {seen:.1f}."
+            if has_rule(photograph(tab, f"button('{name}').closest('div')")) != (name == picked):
+                yield f"{where} the mark on {name} is wrong."
+
+
+def check_darkening(tab):
+    """Neither dark mode nor automatic darkening changes a pixel of the page."""
+    for label in ["Tarn", "Follow a calf", "Look closer", "Let go"]:
+        point_at(tab, tab.middle(f"button('{label}')"), "mousePressed", "mouseReleased")
+        point_at(tab, 5 + 5j)
+        looks = []
+        for scheme, is_darkened in [("light", False), ("dark", False), ("dark", True)]:
+            tab.set_media({"prefers-color-scheme": scheme})
+            tab.call("Emulation.setAutoDarkModeOverride", enabled=is_darkened)
+            tab.screenshot("dark", clip={"x": 0, "y": 0, "width": 1440, "height": 900, "scale": 0.25})
+            looks.append(b"".join(Picture("dark").rows))
+        if any(sum(abs(a - b) for a, b in zip(looks[0], look)) > NOISE for look in looks[1:]):
+            yield f"After a click on {label}, the page is darkened."
+
+
 with open_page(1440, 900) as tab:
     tab.run("setMinutes(300)")
-    for theme in ["dark", "light"]:
-        tab.set_media({"forced-colors": "active", "prefers-color-scheme": theme})
-        point_at(tab, tab.middle("button('Tarn')"), "mousePressed", "mouseReleased")
-        point_at(tab, 5 + 5j)
-        if (seen := legibility(photograph(tab, "button('Tarn')"))) < 4.5:
-            faults.append(f"In a {theme} theme, Tarn's contrast is {seen:.1f} when it's picked.")
-        marked = [name for name in FAMILIES if has_rule(photograph(tab, f"button('{name}').closest('div')"))]
-        if marked != ["Tarn"]:
-            faults.append(f"In a {theme} theme, Tarn is picked and {marked} are marked.")
-        tab.run("button('Tarn').click()")
-
-    tab.set_media({})
-    for part in ["one('.sun')", "one('text.tarn')"]:
-        looks = []
-        for is_darkened in [False, True]:
-            tab.call("Emulation.setAutoDarkModeOverride", enabled=is_darkened)
-            looks.append(photograph(tab, part))
-        if looks[0] != looks[1]:
-            faults.append(f"Automatic darkening changes {part}, or the snow behind it.")
+    faults = [*check_theme(tab, "dark"), *check_theme(tab, "light"), *check_darkening(tab)]
 
 if faults:
     sys.exit("\n".join(faults))
