@@ -161,6 +161,12 @@ The words, the gestures and the layout are only tested too, except where a rule 
   600 pixels wide, the count and its names make way for a followed calf's story.
 - **Only tested,** in those windows with a mouse and with a touch screen, and for moving, in others too.
 
+### The families' names can be read, whatever the browser's colors
+
+- The page stays light in dark mode, and under the browser's automatic darkening.
+- In a high-contrast theme, the names take the theme's colors, and the picked one's row is ringed.
+- **Only tested,** by screenshots with those settings emulated.
+
 To see that the checks still bite, run slow/planted_mistakes.py. It plants mistakes in a copy of the
 project, one at a time, and fails if any goes uncaught.
 

@@ -14,6 +14,9 @@
   --snow: #f5f5f7;
 }
 
+/* It's a painting of snow, so the browser isn't to darken it. */
+:root, main { color-scheme: only light; }
+
 /* The five pigments are spaced around the color wheel, so that together they make gray. */
 .cloudberry { --pigment: #e59a12; }
 .lingon { --pigment: #cc2f4a; }

@@ -32,6 +32,11 @@ text {
   dominant-baseline: central;
 }
 
+/* A high-contrast theme paints the snow its own color, and leaves the names to us. */
+@media (forced-colors: active) {
+  text { fill: CanvasText; }
+}
+
 @media (width < 600px), (height < 600px) {
   text { font-size: 30px; }
 }

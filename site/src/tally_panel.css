@@ -63,3 +63,14 @@ dl > div:has([aria-pressed="true"]) {
 @media (width >= 640px) and (height < 600px) {
   section { justify-self: center; width: 13.5rem; margin-top: 1rem; }
 }
+
+/* A high-contrast theme drops the tint, so there the row is ringed, in the theme's own colors. */
+@media (forced-colors: active) {
+  button[aria-pressed="true"] { forced-color-adjust: auto; }
+
+  button[aria-pressed="true"]::after {
+    inset-inline: -0.5rem;
+    border: 2px solid Highlight;
+    border-radius: 1rem;
+  }
+}
