@@ -6,14 +6,6 @@ from support.browser import open_page
 from support.layout import MEASURES
 
 USING = MEASURES + """
-const first = {}, faults = {};
-function look(step) {
-  for (const [control, place] of Object.entries(places())) {
-    first[control] ??= place;
-    if (place != first[control]) faults[control] ??= `${control} moves from ${first[control]} to ${place} ${step}`;
-  }
-}
-
 setFont(font);
 for (const minutes of day) {
   await goTo(minutes);
@@ -28,7 +20,7 @@ for (const label of ["Follow a calf", "Look closer", "Tarn"]) {
 
 await escape();
 look("after Escape");
-return Object.values(faults).slice(0, 1);
+return faults.slice(0, 1);
 """
 
 

@@ -24,4 +24,44 @@ function places() {
   }
   return found;
 }
+
+// The box of each line of words that's shown, less the room above and below its letters.
+function lines() {
+  const texts = document.createTreeWalker(one("main"), NodeFilter.SHOW_TEXT), found = [];
+  for (let text; (text = texts.nextNode()); ) {
+    if (text.parentElement.closest("svg") || !text.data.trim()) continue;
+    if (!text.parentElement.checkVisibility({visibilityProperty: true})) continue;
+    const range = new Range();
+    range.selectNode(text);
+    for (const {x, y, width, height} of range.getClientRects()) {
+      found.push({part: text.parentElement, name: text.data, box: new DOMRect(x, y + height / 5, width, height * 0.6)});
+    }
+  }
+  return found;
+}
+
+// Words that run into other words, a control, the picture or the window's side.
+function collisions() {
+  const solids = all(".picture, input, button, .braid > svg")
+    .map(part => ({part, name: part.innerText || part.tagName, box: part.getBoundingClientRect()}));
+  const parts = [...lines(), ...solids], found = [];
+  parts.forEach(({part, name, box}, i) => {
+    if (box.left < -0.5 || box.right > document.documentElement.clientWidth + 0.5) found.push(`"${name}" is cut off`);
+    for (const other of parts.slice(0, i)) {
+      const across = Math.min(box.right, other.box.right) - Math.max(box.left, other.box.left);
+      const down = Math.min(box.bottom, other.box.bottom) - Math.max(box.top, other.box.top);
+      if (across > 0.5 && down > 0.5 && !part.contains(other.part)) found.push(`"${name}" overlaps "${other.name}"`);
+    }
+  });
+  return found;
+}
+
+// Notes any control that isn't where it was first seen.
+const first = {}, faults = [];
+function look(when) {
+  for (const [control, place] of Object.entries(places())) {
+    first[control] ??= place;
+    if (place != first[control]) faults.push(`${control} moves from ${first[control]} to ${place} ${when}`);
+  }
+}
 """
