@@ -157,9 +157,16 @@ The words, the gestures and the layout are only tested too, except where a rule 
 ### The picture and its controls are in sight together
 
 - At 390x800, 844x390 and 1440x900, the picture, the time, the braid, the distance, Play and the calf's
-  buttons all fit in the window. No control moves as the page is used, except that in a window under
-  600 pixels wide, the count and its names make way for a followed calf's story.
-- **Only tested,** in those windows with a mouse and with a touch screen, and for moving, in others too.
+  buttons all fit in the window.
+- **Only tested,** in those windows with a mouse and with a touch screen.
+
+### No control moves as the page is used
+
+- That holds in any font, with the browser's font size at up to 24 px. Words that change keep the room
+  of their longest sentence, and a calf's story keeps its room while no calf is followed. So the page's
+  length doesn't change either, and no scroll bar comes or goes.
+- With larger text, a window gets the layout of a smaller one, and may need scrolling.
+- **Only tested:** in 72 windows, with four fonts at three sizes, and at every minute in seven more.
 
 ### The families' names can be read, whatever the browser's colors
 
@@ -185,6 +192,8 @@ project, one at a time, and fails if any goes uncaught.
 - Like any touch on the picture, one on a pen's name stops Play. In the count, a name's whole row can
   be touched.
 - The opening hint is hidden while a family is picked, as it is while a calf is followed.
+- On an upright phone, the count is below the braid and beside the rest of a calf's story. Under 360
+  pixels wide, it's below the story's room.
 - In a window that's under 600 pixels high and at least 640 wide, the count is below the picture.
 - If your device asks for less motion, nothing moves by itself until you press Play.
 
@@ -200,7 +209,7 @@ since a page test can't see pixels.
 | The state | winding, hand, following |
 | The picture | picture, point, shapes, outline, reindeer, fences, pen_name, stains, trails, light, woods, weather, invitation |
 | The picture up close | watercolor, breath |
-| The page around it | app, clock_panel, tally_panel, calf_panel, braid |
+| The page around it | app, clock_panel, tally_panel, calf_panel, braid, room |
 
 Of Stet's own parts it uses the look, icons, widgets/shortcuts and extra/gestures. It leaves out
 extra/zoomable, because a drag here stirs and so can't also pan, and the close view is set by the pair

@@ -40,6 +40,12 @@ button {
 
 button:enabled:hover { background: white; }
 
-/* A button's place doesn't depend on its label, so it stays under the pointer when that changes. */
+/* A button's box doesn't depend on its label, so it stays under the pointer when that changes. */
 .row { display: grid; }
-.row button { padding-inline: 0; }
+
+.row button {
+  height: var(--control-height);
+  padding-inline: 0;
+  line-height: 0.9;
+  white-space: normal;
+}

@@ -1,12 +1,13 @@
-/* The picture is round, so on a wide screen the words sit in its four corners. */
+/* The picture is round, so on a wide screen the words sit in its four corners. Windows are measured
+   in rem, so that with larger text a window gets the layout of a smaller one. */
 main {
   position: relative;
   display: grid;
   grid-template:
     "title picture tally" auto
     "clock picture calf" 1fr
-    / minmax(14.5rem, 1fr) minmax(0, 100dvh) minmax(14.5rem, 1fr);
-  min-height: max(100dvh, 35rem); /* That leaves room for a calf's story under the count. */
+    / minmax(14.5rem, 1fr) minmax(0, 100svh) minmax(14.5rem, 1fr);
+  min-height: 100svh;
   padding: 0 2rem;
   overflow: clip;
   background: var(--snow);
@@ -40,13 +41,13 @@ h1 {
   letter-spacing: -0.02em;
 }
 
-@media (height < 760px) {
+@media (height < 47.5rem) {
   main { --edge: 1rem; }
 }
 
-@media (width < 1000px) {
+@media (width < 62.5rem) {
   main {
-    grid-template: "title title" "picture picture" "clock clock" "calf tally" 1fr / 1fr 1fr;
+    grid-template: "title title" "picture picture" "clock clock" "calf tally" 1fr / minmax(0, 1fr) minmax(0, 1fr);
     column-gap: 3rem;
     padding: 0 1.25rem 2rem;
   }
@@ -54,19 +55,25 @@ h1 {
   header { max-width: none; padding-top: 1.25rem; }
 }
 
-@media (width < 600px) {
+@media (width < 37.5rem) {
   main { grid-template: "title" "picture" "clock" "calf" "tally" 1fr / minmax(0, 1fr); }
 
-  header { padding: 0.6rem 0 0.25rem; font-size: 0.85rem; }
-  h1 { margin-bottom: 0.3rem; font-size: 1.8rem; }
+  header { padding: 0.4rem 0 0; font-size: 0.85rem; }
+  h1 { margin-bottom: 0.2rem; font-size: 1.8rem; }
+}
+
+/* The count lies beside a calf's story, in the same area. */
+@media (22.5rem <= width < 37.5rem) {
+  main { grid-template: "title" "picture" "clock" "calf" 1fr / minmax(0, 1fr); }
 }
 
 /* On a phone that's on its side, the picture has the controls to its left and right. */
-@media (width >= 640px) and (height < 600px) {
+@media (width >= 40rem) and (height < 37.5rem) {
   main {
     grid-template:
-      "clock picture calf" max(100svh, 21rem)
-      ". tally calf" 1fr
+      "title picture calf" auto
+      "clock picture calf" 1fr
+      ". tally calf" auto
       / minmax(12rem, 1fr) minmax(0, 100svh) minmax(12rem, 1fr);
     column-gap: 0.5rem;
     padding: 0 0.75rem 1rem;
@@ -74,13 +81,10 @@ h1 {
     --edge: 0.6rem;
   }
 
-  header {
-    grid-area: clock;
-    align-self: start;
-    max-width: 19rem;
-    padding-top: var(--edge);
-    font-size: 0.85rem;
-  }
+  /* This keeps the count below the first screen, however small the picture is. */
+  main::before { content: ""; grid-area: picture; height: max(100svh, 21rem); }
+
+  header { max-width: 19rem; padding-top: var(--edge); font-size: 0.85rem; }
 
   h1 { margin-bottom: 0.4rem; font-size: 1.6rem; }
 }

@@ -8,7 +8,7 @@
 .braid > svg {
   display: block;
   width: 100%;
-  height: var(--braid-height, 5rem);
+  height: var(--braid-height);
   border-radius: 0.25rem;
   background: #ffffff70;
 }
@@ -31,5 +31,5 @@ path { fill: none; stroke-linejoin: round; vector-effect: non-scaling-stroke; }
 .her-bead { fill: var(--pigment); stroke: white; }
 .its-bead { fill: color-mix(in srgb, var(--pigment) calc(var(--paint) * 100%), white); }
 
-.hours { display: grid; grid-template-columns: 1fr auto 1fr; font-size: 0.75rem; }
+.hours { display: grid; grid-template-columns: 1fr auto 1fr; font-size: 0.75rem; line-height: 1rem; }
 .hours :last-child { text-align: right; }

@@ -4,6 +4,7 @@ import ./day { Tick }
 import ./following
 import ./herd
 import ./pair { Pair }
+import ./room { Room }
 import ./span { Span }
 import ./story
 import ./winding
@@ -12,11 +13,16 @@ pub view CalfPanel() {
   live is_following = following.followed_pair is not none
 
   <section aria-label="The calves">
-    if following.followed_pair is some(pair) {
-      <Biography pair={pair} now={winding.now}/>
-    } else {
-      <p>"{story.of_calves(herd.pairs, winding.now)} Touch a calf to see the pair’s paths."</p>
-    }
+    <div class="story">
+      if following.followed_pair is some(pair) {
+        <Biography pair={pair} now={winding.now}/>
+      } else {
+        <p class="of-calves">
+          "{story.of_calves(herd.pairs, winding.now)} Touch a calf to see the pair’s paths."
+        </p>
+      }
+      <Room class="room" sentences={story.all_of_pairs}/>
+    </div>
     <div class="row">
       <button on.click={following.follow_next()}>
         if @is_following { "Another calf" } else { "Follow a calf" }

@@ -2,6 +2,7 @@
 import icons { Icon }
 import ./day { dawn, dusk, minute }
 import ./following
+import ./room { Room }
 import ./story
 import ./winding
 
@@ -16,6 +17,7 @@ pub view ClockPanel() {
         none => "{story.of_herd(winding.tally)}"
       }
     </p>
+    <Room class="room" sentences={story.all_of_herd}/>
     <input
       type="range"
       aria-label="Time of day"

@@ -37,14 +37,14 @@ text {
   text { fill: CanvasText; }
 }
 
-@media (width < 600px), (height < 600px) {
+@media (width < 37.5rem), (height < 37.5rem) {
   text { font-size: 30px; }
 }
 
-@media (width < 1000px) {
+@media (width < 62.5rem) {
   .picture { justify-self: center; width: min(100% + 2.5rem, 100svh); }
 }
 
-@media (width >= 640px) and (height < 600px) {
+@media (width >= 40rem) and (height < 37.5rem) {
   .picture { width: 100%; }
 }

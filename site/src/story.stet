@@ -1,6 +1,6 @@
 // The words that tell how the day is going.
 import ./animal { Tally }
-import ./day { Tick }
+import ./day { Tick, dusk, minute }
 import ./family { Family }
 import ./ground { pen_at }
 import ./herd
@@ -9,6 +9,23 @@ import ./reel { Reel }
 import ./scene { Scene }
 import ./share { whole }
 import ./span { Span }
+
+// Each thing that's said of the herd in the course of the day, and of any pair.
+pub const all_of_herd: List<Text> = through_the_day(now => [of_herd(Tally.of(herd.animals, now))])
+
+pub const all_of_pairs: List<Text> =
+  through_the_day(now => herd.pairs.map(pair => of_pair(pair, now)))
+
+fn through_the_day(said_at: fn(Tick) -> List<Text>) -> List<Text> {
+  var sentences = List<Text>()
+  for now in 0..=dusk by minute {
+    for sentence in said_at(now) {
+      if not sentences.has(sentence) { sentences.push(sentence) }
+    }
+  }
+
+  sentences
+}
 
 pub fn of_herd(tally: Tally) -> Text {
   unfinished = Family.all.filter(family => tally.in_pen(family) < family.head_count())

@@ -28,3 +28,8 @@ test "a distance is given to the nearest meter, with halves going up" {
     "31 m apart",
   ]
 }
+
+test "the page keeps room for whatever is said between the minutes too" (now: Tick) {
+  expect all_of_herd.has(of_herd(Tally.of(herd.animals, now)))
+  expect herd.pairs.all(pair => all_of_pairs.has(of_pair(pair, now)))
+}

@@ -7,14 +7,16 @@ section {
   margin-top: var(--edge);
 }
 
-dl { display: grid; gap: 0.1rem; margin: 0; }
-dl > div { position: relative; display: flex; justify-content: space-between; }
-dt, dd { margin: 0; color: inherit; font-size: 1rem; font-weight: inherit; }
+dl { display: grid; grid-template-columns: minmax(0, 1fr); gap: 0.1rem; margin: 0; font-size: 1rem; }
+dl > div { position: relative; display: grid; grid-template-columns: minmax(0, 1fr) 3ch; }
+dt, dd { margin: 0; color: inherit; font: inherit; line-height: 1.43rem; }
+dt { display: flex; align-items: baseline; }
+dd { justify-self: end; }
 
 /* Each swatch fills with its color as that enclosure fills with animals. */
 div:not(.total) > dt::before {
   content: "";
-  display: inline-block;
+  flex: none;
   width: 1.9rem;
   height: 0.7rem;
   margin-right: 0.6rem;
@@ -24,10 +26,10 @@ div:not(.total) > dt::before {
   opacity: 0.8;
 }
 
-/* A name is a button that takes up no more room than its word, but its whole row can be touched. */
+/* A name's button has the same box when it's bold, and its whole row can be touched. */
 button, button:enabled:hover {
-  display: inline;
-  width: auto;
+  flex: 1;
+  min-width: 0;
   min-height: 0;
   padding: 0;
   border: 0;
@@ -56,11 +58,24 @@ dl > div:has([aria-pressed="true"]) {
   font-style: italic;
 }
 
-@media (width < 1000px) {
+@media (width < 62.5rem) {
   section { width: 100%; margin-top: 1.5rem; }
 }
 
-@media (width >= 640px) and (height < 600px) {
+/* It starts below the calf's buttons, its name and the braid, where the story leaves it room. */
+@media (22.5rem <= width < 37.5rem) {
+  section {
+    grid-area: calf;
+    justify-self: start;
+    width: 44%;
+    margin-top: calc(var(--control-height) + 7.2rem);
+  }
+
+  dl { font-size: min(1rem, 3.9vw); }
+  div:not(.total) > dt::before { width: 1rem; margin-right: 0.35rem; }
+}
+
+@media (width >= 40rem) and (height < 37.5rem) {
   section { justify-self: center; width: 13.5rem; margin-top: 1rem; }
 }
 

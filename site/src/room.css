@@ -1,0 +1,4 @@
+div { display: grid; visibility: hidden; }
+
+p { grid-area: 1 / 1; }
+p::before { content: attr(data-words); }
