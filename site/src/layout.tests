@@ -63,7 +63,17 @@ test "the braid and the calf's buttons stay put too, whatever the words say" {
 
 test "the picture, the time, the braid, the distance and the buttons are all in sight together" {
   set_time_limit(120s)
-  (width, height) = each((390, 800), (844, 390), (1440, 900))
+  (width, height) = each(
+    (390, 800),
+    (844, 390),
+    (1440, 900),
+    (600, 600),
+    (700, 900),
+    (768, 1024),
+    (900, 650),
+    (960, 950),
+    (999, 900),
+  )
   tab = open_in(width, height, is_touched: each(false, true))
   follow_sleet(tab)
   tab.click("Look closer")
@@ -71,7 +81,7 @@ test "the picture, the time, the braid, the distance and the buttons are all in 
   tab.finger_move(css(".braid"), tab.bounding_box(css(".braid")).width / 2.0, 10.0)
   expect time_shown(tab) == "12:00"
 
-  buttons: List<Text> = ["Play", "Another calf", "See it all", "Let go"]
+  buttons: List<Text> = ["Time of day", "Play", "Another calf", "See it all", "Let go"]
   parts = buttons + [picture, css(".time"), css(".braid"), css(".distance")]
   boxes = parts.map(part => tab.bounding_box(part))
   for i, box in boxes {
@@ -79,6 +89,8 @@ test "the picture, the time, the braid, the distance and the buttons are all in 
     expect 0.0 <= box.y and box.y + box.height <= F64(height)
     expect not boxes[..i].any(other => other.overlaps(box))
   }
+
+  expect tab.bounding_box(picture).width >= F64(min(width, height)) / 2.0
 }
 
 test "the names in the count stay put as the day is wound and families are picked" {
