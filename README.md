@@ -156,16 +156,19 @@ The words, the gestures and the layout are only tested too, except where a rule 
 
 ### The picture and its controls are in sight together
 
-- At 390x800, 844x390 and 1440x900, the picture, the time, the braid, the distance, Play and the calf's
-  buttons all fit in the window.
-- **Only tested,** in those windows with a mouse and with a touch screen.
+- At the usual text size, the whole picture, the time, the slider, Play, the braid, the distance,
+  Another calf, Look closer and Let go fit in every window that's at least 600 px each way. The picture
+  is at least half the window's shorter side. They also fit at 390x800 and 844x390.
+- The count and a calf's milestones may need scrolling. With larger text, so may anything.
+- **Only tested,** with a mouse and with a touch screen: in those two windows, and in 168 larger ones
+  with the page's own font and a wider one.
 
 ### No control moves as the page is used
 
 - That holds in any font, with the browser's font size at up to 24 px. Words that change keep the room
   of their longest sentence, and a calf's story keeps its room while no calf is followed. So the page's
   length doesn't change either, and no scroll bar comes or goes.
-- With larger text, a window gets the layout of a smaller one, and may need scrolling.
+- With larger text, a window gets the layout of a smaller one.
 - **Only tested:** in 72 windows, with four fonts at three sizes, and at every minute in seven more.
 
 ### The families' names can be read, whatever the browser's colors
@@ -192,6 +195,7 @@ project, one at a time, and fails if any goes uncaught.
 - Like any touch on the picture, one on a pen's name stops Play. In the count, a name's whole row can
   be touched.
 - The opening hint is hidden while a family is picked, as it is while a calf is followed.
+- In an upright or squarish window under 1000 pixels wide, the controls are below the picture.
 - On an upright phone, the count is below the braid and beside the rest of a calf's story. Under 360
   pixels wide, it's below the story's room.
 - In a window that's under 600 pixels high and at least 640 wide, the count is below the picture.

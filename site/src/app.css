@@ -5,10 +5,11 @@ main {
   display: grid;
   grid-template:
     "title picture tally" auto
-    "clock picture calf" 1fr
+    "title picture calf" 1fr
+    "clock picture calf" auto
     / minmax(14.5rem, 1fr) minmax(0, 100svh) minmax(14.5rem, 1fr);
   min-height: 100svh;
-  padding: 0 2rem;
+  padding: 0 clamp(0.75rem, 25vw - 14.75rem, 2rem); /* This gives way, to leave the picture half. */
   overflow: clip;
   background: var(--snow);
   color: var(--ink);
@@ -45,21 +46,27 @@ h1 {
   main { --edge: 1rem; }
 }
 
-@media (width < 62.5rem) {
+@media (height < 40rem) {
+  main { --edge: 0.4rem; }
+}
+
+/* In an upright or squarish window, the controls are below the picture. */
+@media (width < 62.5rem) and (height >= 37.5rem) and (aspect-ratio < 11 / 8), (width < 40rem) {
   main {
-    grid-template: "title title" "picture picture" "clock clock" "calf tally" 1fr / minmax(0, 1fr) minmax(0, 1fr);
-    column-gap: 3rem;
+    grid-template:
+      "title title" "picture picture" "clock calf" "tally calf" 1fr
+      / minmax(0, 1fr) minmax(0, 1fr);
+    column-gap: 2rem;
     padding: 0 1.25rem 2rem;
   }
 
-  header { max-width: none; padding-top: 1.25rem; }
+  header { max-width: none; padding-top: 0.4rem; font-size: 0.85rem; }
+  h1 { margin-bottom: 0.2rem; font-size: 1.8rem; }
 }
 
+/* A phone has room for just one column. */
 @media (width < 37.5rem) {
   main { grid-template: "title" "picture" "clock" "calf" "tally" 1fr / minmax(0, 1fr); }
-
-  header { padding: 0.4rem 0 0; font-size: 0.85rem; }
-  h1 { margin-bottom: 0.2rem; font-size: 1.8rem; }
 }
 
 /* The count lies beside a calf's story, in the same area. */

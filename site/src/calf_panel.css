@@ -18,8 +18,8 @@ section {
   display: grid;
   grid-template:
     "heading" var(--name-height)
-    "braid" calc(var(--braid-height) + 1rem)
     "stage" auto
+    "braid" calc(var(--braid-height) + 1rem)
     "key" 1.2rem
     "milestones" calc(3lh + 2rem)
     / minmax(0, 1fr);
@@ -27,7 +27,7 @@ section {
 }
 
 /* These words stand in for the story, and for the row that Look closer has. */
-.of-calves { position: absolute; margin-block: calc(-1 * var(--closer-height)); }
+.of-calves { position: absolute; bottom: 0; margin-block: calc(-1 * var(--closer-height)); }
 
 .biography { display: contents; }
 
@@ -83,37 +83,40 @@ time { margin-left: auto; }
 
 .closer { grid-column: 1 / -1; order: -1; }
 
-/* Here the panel stands on the window's bottom edge, with its buttons last. */
-@media (width >= 62.5rem) and (height >= 37.5rem) {
-  .story {
-    grid-template-areas: "heading" "stage" "braid" "key" "milestones";
-    grid-template-rows: var(--name-height) auto calc(var(--braid-height) + 1rem) 1.2rem calc(3lh + 2rem);
-  }
-
-  .of-calves { bottom: 0; }
-}
-
-@media (height < 47.5rem), (width < 37.5rem) {
+@media (height < 47.5rem), (width < 62.5rem) {
   section { gap: 0.4rem; --name-height: 1.6rem; --braid-height: 3.6rem; }
 
   .story { gap: 0.2rem; }
   .key { gap: 0.5rem; font-size: 0.8rem; }
 }
 
-/* Here it hangs from what's above it, with its buttons first. */
-@media (width < 62.5rem), (height < 37.5rem) {
-  section { place-self: start; width: 100%; padding: 1.5rem 0 0; reading-flow: grid-order; }
+/* The count is above it, and both have to fit. */
+@media (width >= 40rem) and (37.5rem <= height < 40rem) {
+  section { font-size: 0.95rem; }
+}
+
+/* Where it doesn't stand in the window's corner, the buttons and the braid come first. */
+@media (width < 62.5rem) and (aspect-ratio < 11 / 8), (height < 37.5rem) {
+  section { place-self: start; width: 100%; padding: 0.3rem 0 0; reading-flow: grid-order; }
+
+  .story {
+    grid-template:
+      "heading" var(--name-height)
+      "braid" calc(var(--braid-height) + 1rem)
+      "stage" auto
+      "key" 1.2rem
+      "milestones" calc(3lh + 2rem)
+      / minmax(0, 1fr);
+  }
+
+  .of-calves { top: 0; }
 
   .row { order: -1; align-content: start; }
   .closer { order: 1; }
 }
 
-@media (width < 37.5rem) {
-  section { gap: 0.3rem; padding-top: 0.3rem; }
-}
-
-@media (15rem <= width < 37.5rem) {
-  section { --closer-height: 0px; }
+@media (width < 62.5rem) and (height >= 37.5rem) and (aspect-ratio < 11 / 8), (width < 40rem) {
+  section { gap: 0.3rem; --closer-height: 0px; }
 
   .row { grid-template-columns: minmax(0, 8fr) minmax(0, 7.5fr) minmax(0, 5fr); }
   .closer { grid-column: auto; order: 0; }

@@ -16,20 +16,23 @@ input { width: 100%; }
 
 .row { grid-template-columns: minmax(0, 6rem) minmax(0, 8rem); }
 
-@media (width < 62.5rem) {
-  section { max-width: none; padding-bottom: 0; }
-}
+@media (width < 62.5rem) and (height >= 37.5rem) and (aspect-ratio < 11 / 8), (width < 40rem) {
+  section {
+    grid-template: "time caption" / auto minmax(0, 1fr);
+    align-items: center;
+    gap: 0.2rem 0.5rem;
+    max-width: none;
+    padding-bottom: 0;
+  }
 
-@media (width < 37.5rem) {
-  section { gap: 0.2rem 0.5rem; }
+  input, .row { grid-column: 1 / -1; }
 
   .time { font-size: 2.2rem; }
   .caption, .room { font-size: 0.9rem; }
 }
 
-@media (15rem <= width < 37.5rem) {
-  section { grid-template: "time caption" / auto minmax(0, 1fr); align-items: center; }
-  input, .row { grid-column: 1 / -1; }
+@media (width < 15rem) {
+  section { grid-template: "time" "caption" / minmax(0, 1fr); }
 }
 
 @media (width >= 40rem) and (height < 37.5rem) {

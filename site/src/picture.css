@@ -2,6 +2,7 @@
   position: relative;
   grid-area: picture;
   align-self: center;
+  container-type: inline-size;
 }
 
 svg {
@@ -37,14 +38,15 @@ text {
   text { fill: CanvasText; }
 }
 
-@media (width < 37.5rem), (height < 37.5rem) {
+@container (width < 600px) {
   text { font-size: 30px; }
 }
 
-@media (width < 62.5rem) {
-  .picture { justify-self: center; width: min(100% + 2.5rem, 100svh); }
+/* The title and the controls take 15.5rem of the window's height, and more where it can be spared. */
+@media (width < 62.5rem) and (height >= 37.5rem) and (aspect-ratio < 11 / 8), (width < 40rem) {
+  .picture { justify-self: center; width: min(100% + 2.5rem, max(18rem, 100svh - 15.5rem), 70svh); }
 }
 
-@media (width >= 40rem) and (height < 37.5rem) {
-  .picture { width: 100%; }
+@media (width < 37.5rem) {
+  .picture { width: min(100% + 2.5rem, 100svh); }
 }

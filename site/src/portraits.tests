@@ -19,7 +19,7 @@ const pixel_ratio = 1.5
 // paint that the rules give it, and the pixels where they put it and its mother.
 fn photograph(minutes: Int) -> Text {
   tab = open_tab("/")
-  tab.resize(990, 1200, pixel_ratio: pixel_ratio)
+  tab.resize(990, 1420, pixel_ratio: pixel_ratio)
   set_minutes(tab, minutes)
   tab.screenshot("herd-{minutes}")
 

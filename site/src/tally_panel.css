@@ -58,7 +58,7 @@ dl > div:has([aria-pressed="true"]) {
   font-style: italic;
 }
 
-@media (width < 62.5rem) {
+@media (width < 62.5rem) and (height >= 37.5rem) and (aspect-ratio < 11 / 8), (width < 40rem) {
   section { width: 100%; margin-top: 1.5rem; }
 }
 
