@@ -3,6 +3,7 @@
 
 Run it from the project's top. Given a word, it plants only the mistakes that have it in their titles.
 """
+import os
 import shlex
 import shutil
 import subprocess
@@ -69,8 +70,7 @@ MISTAKES = [
       "reindeer(Point.of(Spot { ..route.spot_at(now), bearing: route.spot_at(now).bearing + 4_000 })")),
     ("calves are drawn to one side of their gates",
      "stet test site/src/fences.tests --only calf",
-     ("reindeer.stet", "translate({at.coordinates()})",
-      "translate({(at + Point { x: 20.0 }).coordinates()})")),
+     ("reindeer.stet", "translate({@at.x} ", "translate({@at.x + 20.0} ")),
     ("the sun is lower while the day runs back",
      "stet prove site/src/scene.stet",
      ("scene.stet", "Sun.at(reel.now)",
@@ -142,18 +142,46 @@ MISTAKES = [
       "<BoldFamily family={family} now={if hand.is_holding { 0 } else { now }}")),
     ("picking: a calf nearby comes before a name",
      "stet test site/src/pen_name.tests --only before",
-     ("hand.stet", "miss / lens.zoom", "@reach / lens.zoom")),
+     ("hand.stet", "reach: miss }", "reach: @reach }")),
     ("picking: a name can be touched up close, where it isn't written",
      "stet test site/src/pen_name.tests --only close",
      ("hand.stet", "not following.is_close and @name_under", "@name_under")),
     ("picking: the mother's antlers count as snow",
      "stet test site/src/reindeer.tests --only anywhere",
-     ("shapes.stet", "min(from_body, from_antlers)", "min(from_body, from_antlers + 9.0)")),
+     ("shapes.stet", "rounded_outline(close_reindeer_parts)", "rounded_outline(close_reindeer_parts[..1])")),
+    ("reaching: the braid takes a pinch for itself",
+     "test/pinch.py",
+     ("braid.css", "touch-action: pinch-zoom", "touch-action: none")),
+    ("reaching: the first finger stirs on after a second has landed",
+     "stet test site/src/hand.tests --only lands",
+     ("hand.stet", "if not @is_pinching { return }", "if @is_pinching { return }")),
+    ("reaching: a touch goes through a picked family's calf to a paled one",
+     "test/touches.py",
+     ("reindeer.stet", "mother.family != picked", "mother.family == picked")),
+    ("reaching: in the wide view, the mother is touched as if she faced the top",
+     "test/touches.py",
+     ("reindeer.stet", "reindeer_outline(heading(animal, now))", "reindeer_outline(0.0)")),
+    ("reaching: the sentence by the time keeps no room",
+     "test/still_anywhere.py",
+     ("clock_panel.stet", "story.all_of_herd", "story.all_of_herd[..0]")),
+    ("reaching: on a tablet, the picture leaves too little for the braid",
+     "test/in_sight.py",
+     ("picture.css", "100svh - 15.5rem", "100svh - 13rem")),
+    ("reaching: the pens' names keep their colors in high contrast",
+     "test/dark.py",
+     ("picture.css", "fill: CanvasText;", "")),
 ]
 
 
 def passes(command, project):
-    return subprocess.run(shlex.split(command), cwd=project, capture_output=True).returncode == 0
+    def run(command):
+        variables = {**os.environ, "SITE": str(project / "site/tmp/site")}
+        return subprocess.run(shlex.split(command), cwd=project, env=variables, capture_output=True)
+
+    # Some scripts open the built site.
+    if command.startswith("test/") and "open_page" in (project / command).read_text():
+        run("stet build --dev").check_returncode()
+    return run(command).returncode == 0
 
 
 def try_mistake(project, check, edits):
