@@ -11,14 +11,14 @@ of a flower. The families are invented, and their colors stand in for earmarks.
 - **Their braid** shows how far apart the two are, all day. Press it or drag along it to go to a minute.
 - **Look closer** brings the view down to the pair, and **See it all** goes back.
 - **Touch a family's name,** in the count or at its pen, to pick its animals out of the gray.
-- **Pinch** anywhere to zoom the page, on the picture as on the words.
+- **Pinch** to zoom the page, on the picture as on the words.
 - The slider, the buttons and the keys ←, →, Home and End also move through the day.
 
 It's HTML and SVG, written in Stet. Stet's pages are experimental, and this one has only been tried
 in Chromium.
 
     stet run --watch    # serves the page, with Node 22.15 or later
-    stet test --scripts # the scripts in test/ need Python 3
+    stet test --scripts # the scripts in test/ need Python 3 and Chromium
     stet prove
 
 ## The rules that it keeps
@@ -54,9 +54,10 @@ The words, the gestures and the layout are only tested too, except where a rule 
 
 ### No gesture leaves you unable to get back to the controls
 
-- Two fingers zoom the page, on the picture and the braid too. From when a second finger lands, on them
-  or beside them, until all have lifted, nothing is wound, spun, picked or let go. One finger stirs.
-- **Only tested,** on an emulated phone: each part of the page is zoomed in on and out of, and drawn
+- Two fingers zoom the page, on the picture and the braid too. From when a second finger lands, anywhere,
+  until all have lifted, nothing on either of those is wound, spun, picked or let go. One finger stirs.
+- The browser keeps a finger that's on the slider for the slider, which is too thin to fill the screen.
+- **Only tested,** on an emulated phone: six parts of the page are zoomed in on and out of, and drawn
   gestures of two and three fingers leave the day as it was.
 
 ### The corral and the pens add up to the whole herd
@@ -180,6 +181,12 @@ The words, the gestures and the layout are only tested too, except where a rule 
 To see that the checks still bite, run slow/planted_mistakes.py. It plants mistakes in a copy of the
 project, one at a time, and fails if any goes uncaught.
 
+## Limits
+
+- Snow outside the picture's square takes no touch.
+- A milestone can fall partway through its minute, so the clock may show that minute before it's reached.
+- Holding the slider doesn't stop Play.
+
 ## Choices that the brief left open
 
 - A circle of the pointer is 36 minutes, which is about one lap of the herd. The day stops at its ends.
@@ -204,7 +211,8 @@ project, one at a time, and fails if any goes uncaught.
 ## The code
 
 It's in site/src, with the longer proofs in site/src/proofs. The scripts in test/ look at screenshots,
-since a page test can't see pixels.
+since a page test can't see pixels. Those that need a zoomed page, larger text, a scroll bar or a
+high-contrast theme drive Chromium themselves, through test/support/browser.py.
 
 | Part | Files |
 |-|-|
