@@ -31,7 +31,8 @@ fn nearest_approach(from: Point, to: Point) -> F64 {
   from.cross(step).abs() / step.length()
 }
 
-// Points along a Bézier curve, from its start up to its end, which is left for the next curve.
+// Points along a Bézier curve, up to its end, which is left for the next curve. They go to the
+// millimeter, since more digits would only add to the download.
 pub fn along_curve(controls: [Point], steps: Size) -> List<Point> {
   List.filled_by(steps, step => {
     share = F64(step) / F64(steps)
@@ -40,7 +41,7 @@ pub fn along_curve(controls: [Point], steps: Size) -> List<Point> {
       for i in 0..left { points[i] += (points[i + 1] - points[i]) * share }
     }
 
-    points[0]
+    points[0].round_to(2)
   })
 }
 
