@@ -154,7 +154,7 @@ MISTAKES = [
      ("braid.css", "touch-action: pinch-zoom", "touch-action: none")),
     ("reaching: the first finger stirs on after a second has landed",
      "stet test site/src/hand.tests --only lands",
-     ("hand.stet", "if not @is_pinching { return }", "if @is_pinching { return }")),
+     ("app.stet", "hand.watch_for_pinch(event)", "hand.leave()")),
     ("reaching: a touch goes through a picked family's calf to a paled one",
      "test/touches.py",
      ("reindeer.stet", "mother.family != picked", "mother.family == picked")),
