@@ -54,9 +54,10 @@ The words, the gestures and the layout are only tested too, except where a rule 
 
 ### No gesture leaves you unable to get back to the controls
 
-- Two fingers zoom the page, on the picture and the braid too. From when a second finger lands, anywhere,
-  until all have lifted, nothing on either of those is wound, spun, picked or let go. One finger stirs.
-- The browser keeps a finger that's on the slider for the slider, which is too thin to fill the screen.
+- One finger stirs, and two zoom the page, on the picture and the braid as on the words.
+- From when a second finger lands, anywhere, until all have lifted, the picture and the braid don't
+  wind, spin, pick or let go of anything.
+- A pinch that starts on the slider moves the slider, but that's too thin ever to fill the screen.
 - **Only tested,** on an emulated phone: six parts of the page are zoomed in on and out of, and drawn
   gestures of two and three fingers leave the day as it was.
 
