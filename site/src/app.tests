@@ -1,5 +1,6 @@
 import test_tabs { css, open_blank_tab, open_tab, wait }
-import ./reading { picture, set_minutes, time_shown }
+import ./driving { set_minutes }
+import ./reading { picture, time_shown }
 
 with test_tabs
 

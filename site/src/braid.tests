@@ -1,8 +1,7 @@
 import test_tabs { BrowserTab, css, open_tab, wait }
+import ./driving { follow_sleet, set_minutes }
 import ./herd
-import ./reading {
-  attribute, follow_sleet, numbers, picture, points, position, set_minutes, time_shown,
-}
+import ./reading { attribute, numbers, picture, points, position, time_shown }
 
 with test_tabs
 

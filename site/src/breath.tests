@@ -1,8 +1,8 @@
 import test_tabs { css, open_tab }
-import ./reading { follow_sleet }
+import ./driving { follow_sleet, sleet }
 
 test "a puff starts unseen at the nose, and fades away within its plume's radius" {
-  pair = herd.pairs[each(0, 41)]
+  pair = herd.pairs[each(0, sleet)]
   (animal, nose) = each((Animal.grown(pair.mother), 14.0), (Animal.calf(pair), 5.6))
   var last = Puff.of(animal, dawn, 0), born = 0
   for now in 1..=12_000 {

@@ -1,8 +1,7 @@
 import test_tabs { css, open_tab, wait }
+import ./driving { follow_sleet, set_minutes }
 import ./herd
-import ./reading {
-  attribute, calf_numbered, follow_sleet, numbers, paint, points, position, set_minutes, time_shown,
-}
+import ./reading { attribute, calf_numbered, numbers, paint, points, position, time_shown }
 
 with test_tabs
 

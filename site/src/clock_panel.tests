@@ -1,5 +1,6 @@
 import test_tabs { open_tab, wait }
-import ./reading { set_minutes, time_shown }
+import ./driving { set_minutes }
+import ./reading { time_shown }
 
 with test_tabs
 

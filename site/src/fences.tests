@@ -1,10 +1,9 @@
 // These judge the animals as they're drawn against the fences as they're drawn.
 import test_tabs { BrowserTab, open_tab }
 import ./day { minute }
+import ./driving { set_minutes }
 import ./herd
-import ./reading {
-  attribute, calf_numbered, corners, dab_paths, dabs, is_inside, points, position, set_minutes,
-}
+import ./reading { attribute, calf_numbered, corners, dab_paths, dabs, is_inside, points, position }
 
 with test_tabs
 

@@ -1,8 +1,9 @@
 import test_tabs { BrowserTab, css, open_tab, wait }
+import ./driving { follow_sleet, look_closely_at_sleet, place_of, set_minutes, touch }
 import ./point { Point }
 import ./reading {
-  attribute, calf_numbered, counts_shown, follow_sleet, in_frame, is_inside, meters_across,
-  names_picked, picture, points, position_in_frame, sentence, set_minutes, touch, time_shown,
+  attribute, calf_numbered, counts_shown, in_frame, is_inside, meters_across, names_picked, picture,
+  points, position_in_frame, sentence, time_shown,
 }
 
 with test_tabs
@@ -73,8 +74,7 @@ test "neither Look closer nor See it all stops Play" {
 
 test "Another calf stays close, and after letting go in any way, the next calf starts wide" {
   tab = open_tab("/")
-  follow_sleet(tab)
-  tab.click("Look closer")
+  look_closely_at_sleet(tab)
   sleets = attribute(tab, ".its-strand", "d")
   tab.click("Another calf")
   expect tab.texts(css(".tarn h2")) == ["Skip"] and attribute(tab, ".its-strand", "d") != sleets
@@ -99,16 +99,12 @@ test "Another calf stays close, and after letting go in any way, the next calf s
   expect is_wide(tab) and tab.texts(css("h2")) == ["Sleet"] and tab.is_visible("Look closer")
 }
 
-fn calf_named(name: Str) -> Text {
-  calf_numbered(herd.pairs.find_where(pair => pair.calf_name == name) else panic("no such calf"))
-}
-
 test "following a paled calf ends the picking, and picking a family lets go of the calf" {
   set_time_limit(120s)
   tab = open_tab("/")
   set_minutes(tab, 300)
   tab.click("Tarn")
-  touch(tab, position_in_frame(tab, calf_named("Birch")))
+  touch(tab, position_in_frame(tab, calf_numbered(place_of("Birch"))))
   expect tab.texts(css(".juniper h2")) == ["Birch"] and names_picked(tab) == []
   expect sentence(tab).starts_with("The gray")
 
@@ -123,7 +119,7 @@ test "one of the family's own calves, Follow a calf and the snow in the middle e
   tab = open_tab("/")
   set_minutes(tab, 300)
   tab.click("Tarn")
-  touch(tab, position_in_frame(tab, calf_named("Toggle")))
+  touch(tab, position_in_frame(tab, calf_numbered(place_of("Toggle"))))
   expect names_picked(tab) == [] and tab.texts(css(".tarn h2")) == ["Toggle"]
 
   tab.click("Tarn")

@@ -1,9 +1,7 @@
 import random
 import test_tabs { BrowserTab, css, open_tab, wait }
-import ./reading {
-  attribute, calf_numbered, follow_sleet, picture, position, position_in_frame, set_minutes,
-  time_shown,
-}
+import ./driving { look_closely_at_sleet, set_minutes }
+import ./reading { attribute, calf_numbered, picture, position, position_in_frame, time_shown }
 
 with test_tabs
 
@@ -231,9 +229,7 @@ test "the arrow shows until the first stir, and doesn't come back" {
 
 test "up close, a circle around the picture's middle is still 36 minutes, and can be retraced" {
   tab = open_at_noon()
-  follow_sleet(tab)
-  set_minutes(tab, 180)
-  tab.click("Look closer")
+  look_closely_at_sleet(tab, minutes: 180)
   at_noon = attribute(tab, ".ground", "transform")
   stir(tab, [0, 90, 180, 270, 360])
   expect time_shown(tab) == "12:36" and attribute(tab, ".ground", "transform") != at_noon

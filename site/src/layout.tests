@@ -1,7 +1,8 @@
 // Nothing moves out from under the pointer, whatever the words around it say.
-import test_tabs { BoundingBox, BrowserTab, css, open_blank_tab, open_tab }
+import test_tabs { BoundingBox, BrowserTab, css, open_tab }
+import ./driving { follow_sleet, look_closely_at_sleet, open_in, set_minutes }
 import ./family { Family }
-import ./reading { follow_sleet, picture, set_minutes, time_shown }
+import ./reading { picture, time_shown }
 
 with test_tabs
 
@@ -31,16 +32,6 @@ test "in any window, the picture and the controls stay put as the page is used" 
       expect not tab.overflows_horizontally(css("section, button"))
     }
   }
-}
-
-// A touch screen has larger buttons.
-fn open_in(width: Int, height: Int, is_touched: Bool) -> BrowserTab {
-  tab = open_blank_tab()
-  if is_touched { tab.add_touch_screen() }
-  tab.resize(width, height)
-  tab.visit("/")
-  tab.set_frame_rate(5)
-  tab
 }
 
 test "the braid and the calf's buttons stay put too, whatever the words say" {
@@ -75,8 +66,7 @@ test "the picture, the time, the braid, the distance and the buttons are all in 
     (999, 900),
   )
   tab = open_in(width, height, is_touched: each(false, true))
-  follow_sleet(tab)
-  tab.click("Look closer")
+  look_closely_at_sleet(tab)
   tab.finger_down(css(".braid"), 10.0, 30.0)
   tab.finger_move(css(".braid"), tab.bounding_box(css(".braid")).width / 2.0, 10.0)
   expect time_shown(tab) == "12:00"

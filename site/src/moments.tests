@@ -1,9 +1,10 @@
 // A moment looks the same, however it's reached.
 import test_tabs { BrowserTab, css, open_tab, wait }
 import ./day { Tick, minute }
+import ./driving { look_closely_at_sleet, set_minutes }
 import ./herd
 import ./point { Point }
-import ./reading { attribute, bold_animals, dabs, follow_sleet, numbers, picture, set_minutes }
+import ./reading { attribute, bold_animals, dabs, numbers, picture }
 
 with test_tabs
 
@@ -186,9 +187,7 @@ test "a moment looks the same in the midst of a stir, a flick, Play or Wind back
 test "up close, noon looks the same from dawn, from dusk, after a stir and at the first look" {
   set_time_limit(120s)
   tab = open_tab("/")
-  follow_sleet(tab)
-  set_minutes(tab, 180)
-  tab.click("Look closer")
+  look_closely_at_sleet(tab, minutes: 180)
   at_first = (words_and_trails(tab), drawing(tab))
 
   for key in ["home", "end"] {

@@ -1,9 +1,10 @@
-import test_tabs { BrowserTab, css, open_blank_tab, open_tab, wait }
+import test_tabs { BrowserTab, css, open_tab, wait }
 import ./day { minute }
+import ./driving { follow_sleet, open_in, set_minutes, touch }
 import ./herd
 import ./reading {
-  bold_animals, calf_numbered, follow_sleet, names_picked, picture, position, position_in_frame,
-  sentence, set_minutes, time_shown, touch,
+  bold_animals, calf_numbered, names_picked, picture, position, position_in_frame, sentence,
+  time_shown,
 }
 
 with test_tabs
@@ -52,10 +53,7 @@ test "a drag that starts on a name stirs, and the picked family stays picked" {
 test "on a phone held either way, a name at its pen shows the family and the sentence unscrolled" {
   set_time_limit(120s)
   (width, height) = each((390, 800), (844, 390))
-  tab = open_blank_tab()
-  tab.add_touch_screen()
-  tab.resize(width, height)
-  tab.visit("/")
+  tab = open_in(width, height, is_touched: true)
   set_minutes(tab, 360)
   touch(tab, name_at(tab, :cloudberry))
   expect sentence(tab) == "Cloudberry: 0 circling, 99 home." and bold_animals(tab).size == 99

@@ -1,6 +1,7 @@
 import test_tabs { css, open_tab }
+import ./driving { set_minutes }
 import ./herd
-import ./reading { attribute, dabs, is_inside, numbers, points, position, set_minutes, time_shown }
+import ./reading { attribute, dabs, is_inside, numbers, points, position, time_shown }
 
 with test_tabs
 

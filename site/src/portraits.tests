@@ -2,10 +2,11 @@
 import test_tabs { BoundingBox, css, open_tab, wait }
 import ./camera
 import ./day { minute }
+import ./driving { set_minutes }
 import ./family { Family }
 import ./herd
 import ./point { Point }
-import ./reading { attribute, in_frame, numbers, picture, set_minutes }
+import ./reading { attribute, in_frame, numbers, picture }
 import ./reindeer
 import ./share { fraction }
 import ./span { Span }

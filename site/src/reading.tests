@@ -1,4 +1,4 @@
-// Helpers for page tests, which read the picture back from what's drawn.
+// Helpers for page tests, which read back what the page shows. To use the page, see driving.tests.
 import test_tabs { BrowserTab, css }
 import ./point { Point }
 
@@ -14,21 +14,6 @@ pub fn sentence(tab: BrowserTab) -> Text { tab.texts(css(".caption")).join("") }
 
 // The names in the count that are shown as picked.
 pub fn names_picked(tab: BrowserTab) -> List<Text> { tab.texts(css("dl [aria-pressed=true]")) }
-
-pub fn set_minutes(tab: BrowserTab, minutes: Int) { tab.type("Time of day", "{minutes}") }
-
-// The point is in the picture's frame.
-pub fn touch(tab: BrowserTab, point: Point) {
-  tab.finger_down(picture, point.x, point.y)
-  tab.finger_up()
-}
-
-// The calf that the button picks at 11:30.
-pub fn follow_sleet(tab: BrowserTab) {
-  set_minutes(tab, 150)
-  tab.click("Follow a calf")
-  expect tab.texts(css("h2")) == ["Sleet"]
-}
 
 // The numbers in a path or a transform.
 pub fn numbers(text: Str) -> List<F64> {

@@ -1,10 +1,10 @@
 import test_tabs { BrowserTab, css, open_tab }
 import ./day { minute }
+import ./driving { look_closely_at_sleet, set_minutes, sleet }
 import ./pen_name
 import ./reading {
-  attribute, bold_animals, bold_calf, calf_numbered, corners, curve_ends, dab_paths, dabs,
-  follow_sleet, in_frame, is_inside, meters_across, paint, picture, points, position, sentence,
-  set_minutes,
+  attribute, bold_animals, bold_calf, calf_numbered, corners, curve_ends, dab_paths, dabs, in_frame,
+  is_inside, meters_across, paint, picture, points, position, sentence,
 }
 import ./span { Span }
 
@@ -114,8 +114,7 @@ test "the style sheet gives a calf its pigment only in proportion to its paint" 
 test "up close, every animal that's in the square is drawn where the rules put it" with test_tabs {
   set_time_limit(120s)
   tab = open_tab("/")
-  follow_sleet(tab)
-  tab.click("Look closer")
+  look_closely_at_sleet(tab)
   for minutes in [55, 180, 252, 360] {
     set_minutes(tab, minutes)
     now = minutes * minute
@@ -150,9 +149,7 @@ test "up close, every animal that's in the square is drawn where the rules put i
 test "up close on a phone, Sleet is over 20 pixels long" with test_tabs {
   tab = open_tab("/")
   tab.resize(390, 800)
-  follow_sleet(tab)
-  set_minutes(tab, 180)
-  tab.click("Look closer")
+  look_closely_at_sleet(tab, minutes: 180)
 
   // Its box is turned with it, so this goes by its outline and the picture's size.
   depths = curve_ends(attribute(tab, ".trails .calf", "d")).map(point => point.y)
@@ -237,15 +234,15 @@ test "up close, a touch anywhere on the mother keeps the pair, unless it's on an
 }
 
 test "up close, a touch just beside the mother counts, and one that's well away lets go" {
-  (sleet, now) = (herd.pairs[41], 55 * minute)
-  mother = Point.of(sleet.mother.spot_at(now))
-  beside = Point.toward(heading(:grown(sleet.mother), now) + 90.0)
-  lens = Camera.close_on(Span.of(sleet, now))
-  expect calf_drawn_at(mother + beside * 7.0, 4.0, now, lens, :calf(41, true)) == 41
-  expect calf_drawn_at(mother + beside * 9.0, 4.0, now, lens, :calf(41, true)) is none
+  (pair, now) = (herd.pairs[sleet], 55 * minute)
+  mother = Point.of(pair.mother.spot_at(now))
+  beside = Point.toward(heading(:grown(pair.mother), now) + 90.0)
+  lens = Camera.close_on(Span.of(pair, now))
+  expect calf_drawn_at(mother + beside * 7.0, 4.0, now, lens, :calf(sleet, true)) == sleet
+  expect calf_drawn_at(mother + beside * 9.0, 4.0, now, lens, :calf(sleet, true)) is none
 
   // She's only special while her own calf is followed.
-  expect calf_drawn_at(mother, 4.0, now, lens, :calf(40, true)) is none
+  expect calf_drawn_at(mother, 4.0, now, lens, :calf(sleet - 1, true)) is none
 }
 
 // Each calf's shape, place, color and paint.

@@ -1,7 +1,8 @@
 import test_tabs { css, open_tab, wait }
+import ./driving { set_minutes }
 import ./reading {
   attribute, counts_shown, dabs, is_inside, names_picked, numbers, points, position, sentence,
-  set_minutes, time_shown,
+  time_shown,
 }
 
 with test_tabs

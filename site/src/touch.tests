@@ -1,7 +1,8 @@
 // A touch acts on the animal that it's seen to land on.
 import test_tabs { BrowserTab, css, open_tab }
+import ./driving { follow_sleet, look_closely_at_sleet, set_minutes }
 import ./point { Point }
-import ./reading { follow_sleet, picture, set_minutes }
+import ./reading { picture }
 
 with test_tabs
 
@@ -37,8 +38,7 @@ test "in the wide view, a click on Sleet's ringed mother keeps the pair" {
 test "up close, a click on its mother's back stays with Sleet, though Flurry is just beside it" {
   tab = open_tab("/")
   tab.resize(1440, 900)
-  follow_sleet(tab)
-  tab.click("Look closer")
+  look_closely_at_sleet(tab)
   set_minutes(tab, 284)
   click_pixel(tab, 730.0, 455.0)
   expect tab.texts(css("h2, .closer")) == ["Sleet", "See it all"]

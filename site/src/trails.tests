@@ -1,8 +1,9 @@
 import test_tabs { BrowserTab, css, open_tab }
+import ./driving { follow_sleet, look_closely_at_sleet, set_minutes, sleet, touch }
 import ./herd
 import ./reading {
-  attribute, calf_numbered, follow_sleet, in_frame, is_inside, numbers, picture, points, position,
-  position_in_frame, set_minutes, time_shown, touch,
+  attribute, calf_numbered, in_frame, is_inside, numbers, picture, points, position,
+  position_in_frame, time_shown,
 }
 
 with test_tabs
@@ -124,16 +125,12 @@ test "the calf under the mouse is ringed, until one of them moves away" {
 
 test "up close, each path is just its last 20 minutes, or as much as there's been since dawn" {
   tab = open_tab("/")
-  follow_sleet(tab)
-  tab.click("Look closer")
-  sleet = herd.pairs[41]
+  look_closely_at_sleet(tab)
+  pair = herd.pairs[sleet]
   for minutes in [0, 7, 20, 141, 260, 360] {
     set_minutes(tab, minutes)
     expect tab.count(css(".of-calf path, .of-mother path")) == 2
-    for (trail, animal) in [
-      (".of-calf", Animal.calf(sleet)),
-      (".of-mother", :grown(sleet.mother)),
-    ] {
+    for (trail, animal) in [(".of-calf", Animal.calf(pair)), (".of-mother", :grown(pair.mother))] {
       drawn = points(attribute(tab, "{trail} .fresh", "d"))
       (start, end) = (max(minutes - 20, 0) * minute, minutes * minute)
       expect drawn[0].distance_to(Point.of(animal.spot_at(start))) < 0.01
@@ -170,13 +167,6 @@ fn on_calf(tab: BrowserTab, calf: Str, ahead: F64, aside: F64 = 0.0) -> Point {
   in_frame(tab, position(tab, calf) + offset)
 }
 
-fn look_closely_at_sleet(tab: BrowserTab, minutes: Int) {
-  tab.press("escape")
-  follow_sleet(tab)
-  set_minutes(tab, minutes)
-  tab.click("Look closer")
-}
-
 // The calves in the picture whose middles are further than this from any other's.
 fn calves_in_the_clear(tab: BrowserTab, room: F64) -> List<Int> {
   all = List.filled_by(60, i => position(tab, calf_numbered(i)))
@@ -191,10 +181,10 @@ test "up close, a touch anywhere on another calf follows it, and stays close" {
   tab = open_tab("/")
   (width, height, minutes) = each((390, 800, 55), (1920, 1080, 180))
   tab.resize(width, height)
-  look_closely_at_sleet(tab, minutes)
-  others = calves_in_the_clear(tab, 11.0).filter(i => i != 41)
+  look_closely_at_sleet(tab, minutes: minutes)
+  others = calves_in_the_clear(tab, 11.0).filter(i => i != sleet)
   for turn, ahead in [0.0, 5.0, -4.5] {
-    look_closely_at_sleet(tab, minutes)
+    look_closely_at_sleet(tab, minutes: minutes)
     touch(tab, on_calf(tab, calf_numbered(others[turn]), ahead))
     expect tab.texts(css("h2")) == [herd.pairs[others[turn]].calf_name]
     expect position(tab, ".trails .calf") == position(tab, calf_numbered(others[turn]))
@@ -204,12 +194,12 @@ test "up close, a touch anywhere on another calf follows it, and stays close" {
 
 test "up close, a touch just beside a calf counts, and one that's well away from any lets go" {
   tab = open_tab("/")
-  look_closely_at_sleet(tab, 55)
+  look_closely_at_sleet(tab, minutes: 55)
   lone = calves_in_the_clear(tab, 30.0)[0]
   touch(tab, on_calf(tab, calf_numbered(lone), 0.0, aside: 10.0))
   expect tab.texts(css("h2")) == [herd.pairs[lone].calf_name]
 
-  look_closely_at_sleet(tab, 55)
+  look_closely_at_sleet(tab, minutes: 55)
   touch(tab, on_calf(tab, calf_numbered(lone), 0.0, aside: 15.0))
   expect tab.count(css(".trails, .close")) == 0 and time_shown(tab) == "9:55"
 }
@@ -218,7 +208,7 @@ test "up close, a touch on the middle of its mother's back stays with Sleet" {
   set_time_limit(120s)
   tab = open_tab("/")
   tab.resize(1440, 900)
-  look_closely_at_sleet(tab, 55)
+  look_closely_at_sleet(tab, minutes: 55)
   for minutes in [55, 180, 360] {
     set_minutes(tab, minutes)
     touch(tab, position_in_frame(tab, ".trails .mother"))

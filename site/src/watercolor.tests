@@ -1,7 +1,8 @@
 import test_tabs { css, open_tab }
 import ./day { minute }
+import ./driving { follow_sleet, set_minutes }
 import ./herd
-import ./reading { attribute, curve_ends, follow_sleet, in_frame, is_inside, numbers, set_minutes }
+import ./reading { attribute, curve_ends, in_frame, is_inside, numbers }
 
 test "a blot comes from nothing and dries to nothing, without a step" {
   expect wetness(0) == 0.0 and wetness(blot_life) == 0.0 and wetness(blot_life / 7) == 1.0

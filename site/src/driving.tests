@@ -1,0 +1,46 @@
+// Helpers for page tests, which open the page and use it as a visitor would.
+import test_tabs { BrowserTab, css, open_blank_tab }
+import ./herd
+import ./point { Point }
+import ./reading { picture }
+
+// A calf's place in herd.pairs.
+pub fn place_of(calf_name: Str) -> Int {
+  herd.pairs.find_where(pair => pair.calf_name == calf_name) else panic("there's no such calf")
+}
+
+// Most tests of a pair follow this calf, which is the one that the button picks at 11:30.
+pub const sleet: Int = place_of("Sleet")
+
+// A touch screen has larger buttons.
+pub fn open_in(width: Int, height: Int, is_touched: Bool = false) -> BrowserTab {
+  tab = open_blank_tab()
+  if is_touched { tab.add_touch_screen() }
+  tab.resize(width, height)
+  tab.visit("/")
+  tab.set_frame_rate(5)
+  tab
+}
+
+pub fn set_minutes(tab: BrowserTab, minutes: Int) { tab.type("Time of day", "{minutes}") }
+
+// The point is in the picture's frame.
+pub fn touch(tab: BrowserTab, point: Point) {
+  tab.finger_down(picture, point.x, point.y)
+  tab.finger_up()
+}
+
+// This leaves the day at 11:30.
+pub fn follow_sleet(tab: BrowserTab) {
+  set_minutes(tab, 150)
+  tab.click("Follow a calf")
+  expect tab.texts(css("h2")) == ["Sleet"]
+}
+
+// This first lets go of whatever is followed or picked.
+pub fn look_closely_at_sleet(tab: BrowserTab, minutes: Int = 150) {
+  tab.press("escape")
+  follow_sleet(tab)
+  set_minutes(tab, minutes)
+  tab.click("Look closer")
+}
