@@ -1,5 +1,5 @@
 // Helpers for page tests, which open the page and use it as a visitor would.
-import test_tabs { BrowserTab, css, open_blank_tab }
+import test_tabs { BrowserTab, css, open_blank_tab, wait }
 import ./herd
 import ./point { Point }
 import ./reading { picture }
@@ -43,4 +43,37 @@ pub fn look_closely_at_sleet(tab: BrowserTab, minutes: Int = 150) {
   follow_sleet(tab)
   set_minutes(tab, minutes)
   tab.click("Look closer")
+}
+
+// Points around the picture's middle, at so many degrees clockwise from the top.
+pub fn around(bearings: [F64], distance: F64 = 300.0) -> List<Point> {
+  bearings.map(degrees => Point.toward(degrees) * distance)
+}
+
+pub fn move_mouse(tab: BrowserTab, to: Point) { tab.point_at(picture, to.x, to.y) }
+
+pub fn point_toward(tab: BrowserTab, degrees: F64) { move_mouse(tab, around([degrees])[0]) }
+
+// Presses at the path's first point, and goes on to another every 20 ms. The button stays down.
+pub fn drag(tab: BrowserTab, path: [Point]) {
+  move_mouse(tab, path[0])
+  tab.pointer_down()
+  for point in path[1..] {
+    wait(20ms)
+    move_mouse(tab, point)
+  }
+}
+
+// Drags, and rests before letting go, so that nothing spins.
+pub fn stir(tab: BrowserTab, path: [Point]) {
+  drag(tab, path)
+  wait(1s)
+  tab.pointer_up()
+  wait(1s)
+}
+
+// Drags, and lets go without slowing down.
+pub fn flick(tab: BrowserTab, path: [Point]) {
+  drag(tab, path)
+  tab.pointer_up()
 }

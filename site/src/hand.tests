@@ -1,6 +1,6 @@
 import random
 import test_tabs { BrowserTab, css, open_tab, wait }
-import ./driving { look_closely_at_sleet, set_minutes }
+import ./driving { around, drag, flick, look_closely_at_sleet, point_toward, set_minutes, stir }
 import ./reading { attribute, calf_numbered, picture, position, position_in_frame, time_shown }
 
 with test_tabs
@@ -12,48 +12,26 @@ fn open_at_noon() -> BrowserTab {
   tab
 }
 
-fn point_toward(tab: BrowserTab, degrees: Int) {
-  point = Point.toward(F64(degrees)) * 300.0
-  tab.point_at(picture, point.x, point.y)
-}
-
-// Drags through these bearings, and rests before letting go.
-fn stir(tab: BrowserTab, bearings: [Int]) {
-  point_toward(tab, bearings[0])
-  tab.pointer_down()
-  for degrees in bearings[1..] { point_toward(tab, degrees) }
-  wait(1s)
-  tab.pointer_up()
-  wait(1s)
-}
-
 test "stirring clockwise winds the day forward, and the other way winds it back" {
   tab = open_at_noon()
-  stir(tab, [0, 120, 240, 365])
+  stir(tab, around([0.0, 120.0, 240.0, 365.0]))
   expect time_shown(tab) == "12:36"
-  stir(tab, [200, 100, 0, -100, -200])
+  stir(tab, around([200.0, 100.0, 0.0, -100.0, -200.0]))
   expect time_shown(tab) == "11:56"
-  point_toward(tab, 0)
+  point_toward(tab, 0.0)
   expect time_shown(tab) == "11:56"
 }
 
 test "stirring back past dawn leaves no slack to take up" {
   tab = open_at_noon()
   set_minutes(tab, 5)
-  stir(tab, [0, -120, -240, -135])
+  stir(tab, around([0.0, -120.0, -240.0, -135.0]))
   expect time_shown(tab) == "9:10"
 }
 
 test "a flick leaves the herd spinning, and a touch stops it" {
   tab = open_at_noon()
-  point_toward(tab, 0)
-  tab.pointer_down()
-  for step in 1..=5 {
-    wait(20ms)
-    point_toward(tab, -9 * step)
-  }
-
-  tab.pointer_up()
+  flick(tab, around([0.0, -9.0, -18.0, -27.0, -36.0, -45.0]))
   expect time_shown(tab) == "11:55"
   wait(800ms)
   tab.pointer_down()
@@ -82,21 +60,14 @@ test "a drag across the middle winds as little in a few long strokes as in many 
   expect time_shown(tab) == "10:38"
 }
 
-// Drags in a straight line, at so many units a millisecond, and lets go without slowing down.
-fn flick_to(tab: BrowserTab, end: Point, velocity: Point) {
-  for moves_left in reverse 0..=4 {
-    at = end - velocity * F64(20 * moves_left)
-    wait(20ms)
-    tab.point_at(picture, at.x, at.y)
-    if moves_left == 4 { tab.pointer_down() }
-  }
-
-  tab.pointer_up()
+// A straight path for a drag that comes to its end at so many units a millisecond.
+fn line_to(end: Point, velocity: Point) -> List<Point> {
+  [80.0, 60.0, 40.0, 20.0, 0.0].map(milliseconds_left => end - velocity * milliseconds_left)
 }
 
 test "a quick drag that's let go just past the middle doesn't lurch" {
   tab = open_at_noon()
-  flick_to(tab, Point { x: 35.0, y: 10.0 }, Point { x: 2.0 })
+  flick(tab, line_to(Point { x: 35.0, y: 10.0 }, Point { x: 2.0 }))
   expect time_shown(tab) == "11:58"
   wait(6s)
   expect time_shown(tab) == "11:58"
@@ -110,7 +81,7 @@ test "any flick spins the herd the way that it passes the middle, unless it's ai
   for aside in [-250, -35, -25, -4, 0, 10, 25, 35, 250] {
     for past in [-100.0, -35.0, 0.0, 35.0, 150.0] {
       set_minutes(tab, 180)
-      flick_to(tab, left * F64(aside) + forward * past, forward * 2.0)
+      flick(tab, line_to(left * F64(aside) + forward * past, forward * 2.0))
       let_go_at = time_shown(tab)
       wait(600ms)
 
@@ -191,25 +162,21 @@ test "from when a second finger lands until all have lifted, nothing is wound, s
 // hears.
 test "a mouse whose release was never reported stops stirring" {
   tab = open_at_noon()
-  point_toward(tab, 0)
-  tab.pointer_down()
-  point_toward(tab, 90)
+  drag(tab, around([0.0, 90.0]))
   tab.fire_event(picture, "lostpointercapture")
-  point_toward(tab, 180)
+  point_toward(tab, 180.0)
   expect time_shown(tab) == "12:09"
 }
 
 test "however a press ends, the day stays where it was, and another pointer can take over" {
   tab = open_at_noon()
-  point_toward(tab, 0)
-  tab.pointer_down()
-  point_toward(tab, each(0, 90))
+  drag(tab, around([0.0, each(0.0, 90.0)]))
   left_at = time_shown(tab)
   wait(1s)
   ending = each("pointerup", "pointercancel", "lostpointercapture")
   if ending == "pointerup" { tab.pointer_up() } else { tab.fire_event(picture, ending) }
 
-  point_toward(tab, 200)
+  point_toward(tab, 200.0)
   wait(1s)
   expect time_shown(tab) == left_at and tab.count(css(".held")) == 0
 
@@ -223,7 +190,7 @@ test "the arrow shows until the first stir, and doesn't come back" {
   tab = open_tab("/")
   set_minutes(tab, 0)
   expect tab.count(css(".invitation")) == 1
-  stir(tab, [0, 60, 0])
+  stir(tab, around([0.0, 60.0, 0.0]))
   expect time_shown(tab) == "9:00" and tab.count(css(".invitation")) == 0
 }
 
@@ -231,12 +198,12 @@ test "up close, a circle around the picture's middle is still 36 minutes, and ca
   tab = open_at_noon()
   look_closely_at_sleet(tab, minutes: 180)
   at_noon = attribute(tab, ".ground", "transform")
-  stir(tab, [0, 90, 180, 270, 360])
+  stir(tab, around([0.0, 90.0, 180.0, 270.0, 360.0]))
   expect time_shown(tab) == "12:36" and attribute(tab, ".ground", "transform") != at_noon
-  stir(tab, [360, 270, 180, 90, 0])
+  stir(tab, around([360.0, 270.0, 180.0, 90.0, 0.0]))
   expect time_shown(tab) == "12:00" and attribute(tab, ".ground", "transform") == at_noon
 
-  flick_to(tab, Point { y: -250.0 }, Point { x: 2.0 })
+  flick(tab, line_to(Point { y: -250.0 }, Point { x: 2.0 }))
   wait(1s)
   expect time_shown(tab) > "12:10" and tab.is_visible("See it all")
 }

@@ -1,10 +1,10 @@
 // A moment looks the same, however it's reached.
 import test_tabs { BrowserTab, css, open_tab, wait }
 import ./day { Tick, minute }
-import ./driving { look_closely_at_sleet, set_minutes }
+import ./driving { around, drag, flick, look_closely_at_sleet, set_minutes, stir }
 import ./herd
 import ./point { Point }
-import ./reading { attribute, bold_animals, dabs, numbers, picture }
+import ./reading { attribute, bold_animals, dabs, numbers }
 
 with test_tabs
 
@@ -16,19 +16,10 @@ fn tick_shown(tab: BrowserTab) -> Tick {
   start + (age - herd.grown[0].sway).floor_mod(minute)
 }
 
-fn point_toward(tab: BrowserTab, degrees: F64, distance: F64 = 300.0) {
-  point = Point.toward(degrees) * distance
-  tab.point_at(picture, point.x, point.y)
-}
-
 // The slider goes to the minute, and one small stir goes the rest of the way.
 fn set_tick(tab: BrowserTab, tick: Tick) {
   set_minutes(tab, tick / minute)
-  point_toward(tab, 0.0)
-  tab.pointer_down()
-  point_toward(tab, F64(tick % minute) / 100.0, distance: 480.0)
-  wait(1s)
-  tab.pointer_up()
+  stir(tab, around([0.0]) + around([F64(tick % minute) / 100.0], distance: 480.0))
 }
 
 // One attribute that moves from each layer of the picture.
@@ -96,11 +87,8 @@ fn Way.travel(self, tab: BrowserTab) {
   sign = if @is_forward { 1.0 } else { -1.0 }
   set_minutes(tab, @start)
   match self {
-    :stir_forward | :stir_back => drag(tab, degrees_a_move: 81.3 * sign)
-    :flick_forward | :flick_back => {
-      drag(tab, degrees_a_move: 9.0 * sign)
-      tab.pointer_up()
-    }
+    :stir_forward | :stir_back => drag(tab, arc_to_the_top(degrees_a_move: 81.3 * sign))
+    :flick_forward | :flick_back => flick(tab, arc_to_the_top(degrees_a_move: 9.0 * sign))
     :play => tab.click("Play")
     :wind_back => tab.click("Wind back")
   }
@@ -109,13 +97,8 @@ fn Way.travel(self, tab: BrowserTab) {
 }
 
 // The pointer ends over bare snow, where it rings no calf.
-fn drag(tab: BrowserTab, degrees_a_move: F64) {
-  point_toward(tab, -5.0 * degrees_a_move)
-  tab.pointer_down()
-  for moves_left in reverse 0..5 {
-    wait(20ms)
-    point_toward(tab, -F64(moves_left) * degrees_a_move)
-  }
+fn arc_to_the_top(degrees_a_move: F64) -> List<Point> {
+  around([5.0, 4.0, 3.0, 2.0, 1.0, 0.0].map(moves_left => -moves_left * degrees_a_move))
 }
 
 type Watching = the_herd | a_family | a_calf | up_close
@@ -197,11 +180,7 @@ test "up close, noon looks the same from dawn, from dusk, after a stir and at th
     expect (words_and_trails(tab), drawing(tab)) == at_first
   }
 
-  point_toward(tab, 0.0)
-  tab.pointer_down()
-  for degrees in [120.0, 240.0, 360.0, 240.0, 120.0, 0.0] { point_toward(tab, degrees) }
-  wait(1s)
-  tab.pointer_up()
+  stir(tab, around([0.0, 120.0, 240.0, 360.0, 240.0, 120.0, 0.0]))
   expect (words_and_trails(tab), drawing(tab)) == at_first
 }
 

@@ -1,6 +1,6 @@
-import test_tabs { BrowserTab, css, open_tab, wait }
+import test_tabs { BrowserTab, css, open_tab }
 import ./day { minute }
-import ./driving { follow_sleet, open_in, set_minutes, touch }
+import ./driving { around, follow_sleet, move_mouse, open_in, set_minutes, stir, touch }
 import ./herd
 import ./reading {
   bold_animals, calf_numbered, names_picked, picture, position, position_in_frame, sentence,
@@ -35,14 +35,8 @@ test "a drag that starts on a name stirs, and the picked family stays picked" {
   before = (tab.screen(), bold_animals(tab))
 
   start = name_at(tab, :tarn)
-  for step in 0..=8 {
-    at = Point.toward(start.degrees() + 45.0 * F64(step)) * start.length()
-    tab.point_at(picture, at.x, at.y)
-    if step == 0 { tab.pointer_down() }
-  }
-
-  wait(1s)
-  tab.pointer_up()
+  bearings = List.filled_by(9, step => start.degrees() + 45.0 * F64(step))
+  stir(tab, around(bearings, distance: start.length()))
   expect time_shown(tab) == "14:36" and sentence(tab) == "Juniper: 6 circling, 80 home."
   tab.press("end")
   expect sentence(tab) == "Juniper: 0 circling, 86 home."
@@ -113,7 +107,7 @@ test "a name comes before a calf that's within a finger's reach, but that calf c
   // The second touch is on the edge of the letters that's toward the calf.
   for inward in [0.0, 15.0] {
     at = name * (1.0 - inward / name.length())
-    tab.point_at(picture, at.x, at.y)
+    move_mouse(tab, at)
     expect tab.count(css(".over-target")) == 1 and tab.count(css(".halo")) == 0
     touch(tab, at)
     expect names_picked(tab) == [pair.mother.family.title] and tab.count(css(".trails")) == 0

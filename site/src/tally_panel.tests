@@ -1,9 +1,6 @@
 import test_tabs { css, open_tab, wait }
 import ./driving { set_minutes }
-import ./reading {
-  attribute, counts_shown, dabs, is_inside, names_picked, numbers, points, position, sentence,
-  time_shown,
-}
+import ./reading { attribute, counts_shown, dabs, is_inside, names_picked, numbers, points, position, sentence, time_shown }
 
 with test_tabs
 

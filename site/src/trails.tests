@@ -1,10 +1,7 @@
 import test_tabs { BrowserTab, css, open_tab }
-import ./driving { follow_sleet, look_closely_at_sleet, set_minutes, sleet, touch }
+import ./driving { follow_sleet, look_closely_at_sleet, move_mouse, set_minutes, sleet, touch }
 import ./herd
-import ./reading {
-  attribute, calf_numbered, in_frame, is_inside, numbers, picture, points, position,
-  position_in_frame, time_shown,
-}
+import ./reading { attribute, calf_numbered, in_frame, is_inside, numbers, picture, points, position, position_in_frame, time_shown }
 
 with test_tabs
 
@@ -112,8 +109,7 @@ test "the way ahead leads into the mother's pen, and is never drawn through its 
 test "the calf under the mouse is ringed, until one of them moves away" {
   tab = open_tab("/")
   set_minutes(tab, 0)
-  at = position_in_frame(tab, a_calf)
-  tab.point_at(picture, at.x, at.y)
+  move_mouse(tab, position_in_frame(tab, a_calf))
   expect tab.count(css(".halo")) == 1
   tab.press("end")
   expect tab.count(css(".halo")) == 0
