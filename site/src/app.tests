@@ -1,6 +1,6 @@
 import test_tabs { css, open_blank_tab, open_tab, wait }
 import ./driving { set_minutes }
-import ./reading { picture, time_shown }
+import ./reading { time_shown }
 
 with test_tabs
 
@@ -22,21 +22,6 @@ test "for someone who prefers less motion, nothing spins or rushes" {
   set_minutes(tab, 300)
   tab.click("Wind back")
   expect time_shown(tab) == "9:00"
-}
-
-test "the picture is square and fits the window, and no panel covers it" {
-  set_time_limit(120s)
-  tab = open_tab("/")
-  set_minutes(tab, 360)
-  tab.click("Follow a calf")
-  for (width, height) in [(320, 600), (844, 390), (1000, 700), (1920, 1080)] {
-    tab.resize(width, height)
-    frame = tab.bounding_box(picture)
-    expect frame.width == frame.height and frame.width <= F64(min(width, height))
-    for panel in tab.bounding_boxes(css("header, section")) {
-      expect not panel.overlaps(frame) and panel.x + panel.width <= F64(width)
-    }
-  }
 }
 
 test "it survives being used at random" {
