@@ -1,5 +1,5 @@
 import test_tabs { css, open_blank_tab, open_tab, wait }
-import ./driving { set_minutes }
+import ./driving { around, flick, follow_sleet, open_in, set_minutes }
 import ./reading { time_shown }
 
 with test_tabs
@@ -22,6 +22,24 @@ test "for someone who prefers less motion, nothing spins or rushes" {
   set_minutes(tab, 300)
   tab.click("Wind back")
   expect time_shown(tab) == "9:00"
+}
+
+test "with less motion, a milestone is reached at once and a flick stays put, but Play still runs" {
+  tab = open_in(1440, 900)
+  tab.set_reduced_motion(true)
+  follow_sleet(tab)
+  tab.click("Goes home 13:12")
+  expect time_shown(tab) == "13:12"
+
+  set_minutes(tab, 180)
+  flick(tab, around([0.0, 9.0, 18.0, 27.0, 36.0, 45.0]))
+  expect time_shown(tab) == "12:04"
+  wait(2s)
+  expect time_shown(tab) == "12:04"
+
+  tab.click("Play")
+  wait(2s)
+  expect "12:10" <= time_shown(tab) <= "12:12"
 }
 
 test "it survives being used at random" {

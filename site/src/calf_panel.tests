@@ -1,5 +1,5 @@
 import test_tabs { css, open_tab, wait }
-import ./driving { follow_sleet, set_minutes }
+import ./driving { follow_sleet, open_in, set_minutes }
 import ./herd
 import ./reading { attribute, calf_numbered, numbers, paint, points, position, time_shown }
 
@@ -73,4 +73,17 @@ test "the words say how far Sleet is from its mother, and when it just misses he
     set_minutes(tab, minutes)
     expect tab.texts(css(".distance, .stage")) == [distance, stage]
   }
+}
+
+test "the clock can show a milestone's minute before it's reached, and its button goes the rest" {
+  tab = open_in(1440, 900)
+  follow_sleet(tab)
+  set_minutes(tab, 154)
+  expect time_shown(tab) == "11:34" and tab.count(css(".passed, .reached")) == 0
+  expect tab.texts(css(".stage")) == ["So close, but they haven’t found each other yet."]
+
+  tab.click("Meets her 11:34")
+  wait(1s)
+  expect time_shown(tab) == "11:34" and tab.texts(css(".passed")) == ["Meets her 11:34"]
+  expect tab.texts(css(".stage")) == ["Found her! They’re running their lap side by side."]
 }

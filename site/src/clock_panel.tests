@@ -1,6 +1,6 @@
 import test_tabs { open_tab, wait }
-import ./driving { set_minutes }
-import ./reading { time_shown }
+import ./driving { click_at, open_in, set_minutes }
+import ./reading { position, sentence, time_shown }
 
 with test_tabs
 
@@ -64,4 +64,30 @@ test "a second click where Play was pauses the day" {
   }
 
   expect "12:02" <= time_shown(tab) <= "12:04" and tab.is_visible("Play")
+}
+
+test "a click on a name at its pen stops Play, and picks that family" {
+  tab = open_in(1440, 900)
+  set_minutes(tab, 340)
+  tab.click("Play")
+  expect tab.is_visible("Pause")
+  click_at(tab, position(tab, "text.heather"))
+  wait(1s)
+  expect time_shown(tab) == "14:40" and tab.is_visible("Play")
+  expect sentence(tab) == "Heather: 0 circling, 77 home."
+}
+
+test "holding the slider's knob still doesn't stop Play" {
+  tab = open_in(1440, 900)
+  set_minutes(tab, 180)
+  tab.click("Play")
+  slider = tab.bounding_box("Time of day")
+  tab.point_at("Time of day", slider.width / 2.0, slider.height / 2.0)
+  tab.pointer_down()
+  for _ in 0..10 {
+    wait(200ms)
+    expect tab.is_visible("Pause")
+  }
+
+  expect "12:06" <= time_shown(tab) <= "12:08"
 }

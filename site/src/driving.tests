@@ -77,3 +77,13 @@ pub fn flick(tab: BrowserTab, path: [Point]) {
   drag(tab, path)
   tab.pointer_up()
 }
+
+// The point of the frame that's at this pixel of a window of 1440 by 900. There the picture is in
+// the middle, and is as tall as the window.
+pub fn at_pixel(x: F64, y: F64) -> Point { Point { x: x - 720.0, y: y - 450.0 } / 0.9 }
+
+pub fn click_at(tab: BrowserTab, point: Point) {
+  move_mouse(tab, point)
+  tab.pointer_down()
+  tab.pointer_up()
+}

@@ -1,7 +1,10 @@
 import test_tabs { BrowserTab, css, open_tab, wait }
 import ./driving { follow_sleet, look_closely_at_sleet, place_of, set_minutes, touch }
 import ./point { Point }
-import ./reading { attribute, calf_numbered, counts_shown, in_frame, is_inside, meters_across, names_picked, picture, points, position_in_frame, sentence, time_shown }
+import ./reading {
+  attribute, calf_numbered, counts_shown, in_frame, is_inside, meters_across, names_picked, picture,
+  points, position_in_frame, sentence, time_shown,
+}
 
 with test_tabs
 

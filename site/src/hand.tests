@@ -1,6 +1,9 @@
 import random
 import test_tabs { BrowserTab, css, open_tab, wait }
-import ./driving { around, drag, flick, look_closely_at_sleet, point_toward, set_minutes, stir }
+import ./driving {
+  around, at_pixel, click_at, drag, flick, look_closely_at_sleet, open_in, point_toward,
+  set_minutes, stir,
+}
 import ./reading { attribute, calf_numbered, picture, position, position_in_frame, time_shown }
 
 with test_tabs
@@ -215,4 +218,15 @@ test "the arrow doesn't cover a family that's picked out" {
     tab.click("Heather")
     expect tab.count(css(".invitation")) == arrows
   }
+}
+
+test "with Ctrl held, a click follows no calf and a drag doesn't stir" {
+  tab = open_in(1440, 900)
+  tab.press("home")  // This ends the opening spin.
+  is_held = each(true, false)
+  if is_held { tab.key_down("ctrl") }
+  click_at(tab, at_pixel(532.0, 587.0))
+  expect tab.texts(css("h2")) == if is_held { [] } else { ["Tussock"] }
+  stir(tab, [at_pixel(720.0, 150.0), at_pixel(1020.0, 450.0)])
+  expect time_shown(tab) == if is_held { "9:00" } else { "9:09" }
 }

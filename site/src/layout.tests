@@ -1,6 +1,6 @@
 // What fits in a window, and which layout the window gets.
 import test_tabs { css, open_tab }
-import ./driving { look_closely_at_sleet, open_in, set_minutes }
+import ./driving { follow_sleet, look_closely_at_sleet, open_in, set_minutes }
 import ./reading { picture, time_shown }
 
 with test_tabs
@@ -49,4 +49,25 @@ test "the picture, the time, the braid, the distance and the buttons are all in 
   }
 
   expect tab.bounding_box(picture).width >= F64(min(width, height)) / 2.0
+}
+
+test "the picture changes its size just where one layout gives way to another" {
+  set_time_limit(120s)
+  tab = open_in(390, 800, is_touched: true)
+  for (width, height, across) in [
+    (599, 800, 599.0), (600, 800, 552.0), (639, 500, 288.0), (640, 500, 216.0), (824, 600, 352.0),
+    (825, 600, 337.0), (999, 900, 630.0), (1000, 900, 508.0),
+  ] {
+    tab.resize(width, height)
+    expect tab.bounding_box(picture).width.round() == across
+  }
+}
+
+test "on a phone, the count is beside a calf's milestones from 360 pixels wide, and else below" {
+  (width, is_beside) = each((360, true), (359, false))
+  tab = open_in(width, 700, is_touched: true)
+  follow_sleet(tab)
+  (count, milestones) = (tab.bounding_box(css("dl")), tab.bounding_box(css(".milestones")))
+  expect (count.x + count.width <= milestones.x) == is_beside
+  expect (count.y < milestones.y + milestones.height) == is_beside
 }

@@ -2,7 +2,10 @@ import test_tabs { BrowserTab, css, open_tab }
 import ./day { minute }
 import ./driving { around, follow_sleet, move_mouse, open_in, set_minutes, stir, touch }
 import ./herd
-import ./reading { bold_animals, calf_numbered, names_picked, picture, position, position_in_frame, sentence, time_shown }
+import ./reading {
+  bold_animals, calf_numbered, names_picked, picture, position, position_in_frame, sentence,
+  time_shown,
+}
 
 with test_tabs
 

@@ -2,7 +2,10 @@ import test_tabs { BrowserTab, css, open_tab }
 import ./day { minute }
 import ./driving { look_closely_at_sleet, set_minutes, sleet }
 import ./pen_name
-import ./reading { attribute, bold_animals, bold_calf, calf_numbered, corners, curve_ends, dab_paths, dabs, in_frame, is_inside, meters_across, paint, picture, points, position, sentence }
+import ./reading {
+  attribute, bold_animals, bold_calf, calf_numbered, corners, curve_ends, dab_paths, dabs, in_frame,
+  is_inside, meters_across, paint, picture, points, position, sentence,
+}
 import ./span { Span }
 
 test "an animal's nose points the way that it's going, and its wash trails behind it" {

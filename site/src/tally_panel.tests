@@ -1,6 +1,9 @@
-import test_tabs { css, open_tab, wait }
-import ./driving { set_minutes }
-import ./reading { attribute, counts_shown, dabs, is_inside, names_picked, numbers, points, position, sentence, time_shown }
+import test_tabs { BrowserTab, css, open_tab, wait }
+import ./driving { open_in, set_minutes }
+import ./reading {
+  attribute, counts_shown, dabs, is_inside, names_picked, numbers, points, position, sentence,
+  time_shown,
+}
 
 with test_tabs
 
@@ -74,4 +77,27 @@ test "a name is picked by keyboard while the day plays on, and Escape ends it" {
 
   tab.press("escape")
   expect names_picked(tab) == [] and sentence(tab).starts_with("The gray")
+}
+
+// Clicks whatever is at this pixel.
+fn click_window(tab: BrowserTab, x: F64, y: F64) {
+  tab.point_at(css("main"), x, y)
+  tab.pointer_down()
+  tab.pointer_up()
+}
+
+test "a name's figure picks it too, and neither the corral's figure nor outer snow ends that" {
+  tab = open_in(1440, 900)
+  set_minutes(tab, 300)
+  for (row, figure) in [(".tarn", "92"), (".corral", "30")] {
+    expect tab.texts(css("{row} dd")) == [figure]
+    box = tab.bounding_box(css("{row} dd"))
+    click_window(tab, box.x + box.width / 2.0, box.y + box.height / 2.0)
+    expect sentence(tab) == "Tarn: 12 circling, 92 home."
+  }
+
+  click_window(tab, 150.0, 450.0)
+  expect names_picked(tab) == ["Tarn"]
+  click_window(tab, 720.0, 450.0)
+  expect names_picked(tab) == []
 }

@@ -1,45 +1,46 @@
 // A touch acts on the animal that it's seen to land on.
-import test_tabs { BrowserTab, css, open_tab }
-import ./driving { follow_sleet, look_closely_at_sleet, set_minutes }
+import test_tabs { css }
+import ./driving {
+  at_pixel, click_at, follow_sleet, look_closely_at_sleet, move_mouse, open_in, set_minutes,
+}
 import ./point { Point }
-import ./reading { picture }
+import ./reading { attribute, numbers, position }
 
 with test_tabs
 
-fn click(tab: BrowserTab, in_frame: Point) {
-  tab.point_at(picture, in_frame.x, in_frame.y)
-  tab.pointer_down()
-  tab.pointer_up()
-}
-
-// In a window of 1440 by 900, the picture is in the middle and is as tall as the window.
-fn click_pixel(tab: BrowserTab, x: F64, y: F64) {
-  click(tab, Point { x: x - 720.0, y: y - 450.0 } / 0.9)
-}
-
 test "a click on a calf's tip follows it, though another's middle is nearer" {
   (minutes, x, y, name) = each((0, 532.0, 587.0, "Tussock"), (300, 904.0, 273.0, "Sleet"))
-  tab = open_tab("/")
-  tab.resize(1440, 900)
+  tab = open_in(1440, 900)
   set_minutes(tab, minutes)
-  click_pixel(tab, x, y)
+  click_at(tab, at_pixel(x, y))
   expect tab.texts(css("h2")) == [name]
 }
 
 test "in the wide view, a click on Sleet's ringed mother keeps the pair" {
-  tab = open_tab("/")
-  tab.resize(1440, 900)
+  tab = open_in(1440, 900)
   follow_sleet(tab)
   set_minutes(tab, 55)
-  click_pixel(tab, 710.0, 596.0)
+  click_at(tab, at_pixel(710.0, 596.0))
   expect tab.texts(css("h2, .closer")) == ["Sleet", "Look closer"]
 }
 
 test "up close, a click on its mother's back stays with Sleet, though Flurry is just beside it" {
-  tab = open_tab("/")
-  tab.resize(1440, 900)
+  tab = open_in(1440, 900)
   look_closely_at_sleet(tab)
   set_minutes(tab, 284)
-  click_pixel(tab, 730.0, 455.0)
+  click_at(tab, at_pixel(730.0, 455.0))
   expect tab.texts(css("h2, .closer")) == ["Sleet", "See it all"]
+}
+
+test "the mouse on the followed calf's mother points at her calf, and rings it once more" {
+  tab = open_in(1440, 900)
+  follow_sleet(tab)
+  set_minutes(tab, 55)
+  expect tab.count(css(".halo")) == 2 and tab.count(css(".over-target")) == 0
+  move_mouse(tab, at_pixel(710.0, 596.0))
+  expect tab.count(css(".halo")) == 3 and tab.count(css(".over-target")) == 1
+
+  ring = ["cx", "cy", "r"].map(name => numbers(attribute(tab, ".ground > g > .halo", name))[0])
+  expect Point { x: ring[0], y: ring[1] }.distance_to(position(tab, ".trails .calf")) < 0.08
+  expect ring[2] == 10.0
 }

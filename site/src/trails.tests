@@ -1,7 +1,10 @@
 import test_tabs { BrowserTab, css, open_tab }
 import ./driving { follow_sleet, look_closely_at_sleet, move_mouse, set_minutes, sleet, touch }
 import ./herd
-import ./reading { attribute, calf_numbered, in_frame, is_inside, numbers, picture, points, position, position_in_frame, time_shown }
+import ./reading {
+  attribute, calf_numbered, in_frame, is_inside, numbers, picture, points, position,
+  position_in_frame, time_shown,
+}
 
 with test_tabs
 
