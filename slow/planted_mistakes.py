@@ -166,11 +166,13 @@ MISTAKES = [
      ("clock_panel.stet", "story.all_of_herd", "story.all_of_herd[..0]")),
     ("reaching: on a tablet, the picture leaves too little for the braid",
      "test/in_sight.py",
-     ("picture.css", "100svh - 15.5rem", "100svh - 13rem")),
+     ("../layouts.css", "--title-room: 5.75rem", "--title-room: 3.25rem")),
     ("reaching: the pens' names keep their colors in high contrast",
      "test/dark.py",
      ("picture.css", "fill: CanvasText;", "")),
 ]
+
+LEFT_OUT = shutil.ignore_patterns(".git", "tmp")
 
 
 def passes(command, project):
@@ -186,7 +188,7 @@ def passes(command, project):
 
 def try_mistake(project, check, edits):
     sources = project / "site/src"
-    shutil.copytree("site/src", sources, dirs_exist_ok=True, copy_function=shutil.copy)
+    shutil.copytree("site", project / "site", ignore=LEFT_OUT, dirs_exist_ok=True, copy_function=shutil.copy)
     if not passes(check, project):
         return "FAILS ANYWAY"
 
@@ -207,7 +209,7 @@ word = " ".join(sys.argv[1:])
 outcomes = set()
 with tempfile.TemporaryDirectory() as folder:
     project = Path(folder) / "project"
-    shutil.copytree(".", project, ignore=shutil.ignore_patterns(".git", "tmp"))
+    shutil.copytree(".", project, ignore=LEFT_OUT)
     for title, check, *edits in MISTAKES:
         if word in title:
             outcome = try_mistake(project, check, edits)

@@ -31,5 +31,11 @@ path { fill: none; stroke-linejoin: round; vector-effect: non-scaling-stroke; }
 .her-bead { fill: var(--pigment); stroke: white; }
 .its-bead { fill: color-mix(in srgb, var(--pigment) calc(var(--paint) * 100%), white); }
 
-.hours { display: grid; grid-template-columns: 1fr auto 1fr; font-size: 0.75rem; line-height: 1rem; }
+.hours {
+  display: grid;
+  grid-template-columns: 1fr auto 1fr;
+  font-size: 0.75rem;
+  line-height: var(--hours-height);
+}
+
 .hours :last-child { text-align: right; }

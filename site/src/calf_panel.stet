@@ -12,7 +12,7 @@ import ./winding
 pub view CalfPanel() {
   live is_following = following.followed_pair is not none
 
-  <section aria-label="The calves">
+  <section class="calf-panel" aria-label="The calves">
     <div class="story">
       if following.followed_pair is some(pair) {
         <Biography pair={pair} now={winding.now}/>

@@ -9,7 +9,7 @@ import ./winding
 pub view ClockPanel() {
   live time = day.clock(winding.now)
 
-  <section aria-label="The day">
+  <section class="clock-panel" aria-label="The day">
     <p class="time">{@time}</p>
     <p class="caption">
       match following.picked_family {

@@ -1,9 +1,4 @@
-.picture {
-  position: relative;
-  grid-area: picture;
-  align-self: center;
-  container-type: inline-size;
-}
+.picture { position: relative; container-type: inline-size; }
 
 svg {
   display: block;
@@ -40,13 +35,4 @@ text {
 
 @container (width < 600px) {
   text { font-size: 30px; }
-}
-
-/* The title and the controls take 15.5rem of the window's height, and more where it can be spared. */
-@media (width < 62.5rem) and (height >= 37.5rem) and (aspect-ratio < 11 / 8), (width < 40rem) {
-  .picture { justify-self: center; width: min(100% + 2.5rem, max(18rem, 100svh - 15.5rem), 70svh); }
-}
-
-@media (width < 37.5rem) {
-  .picture { width: min(100% + 2.5rem, 100svh); }
 }

@@ -1,11 +1,4 @@
-section {
-  grid-area: tally;
-  z-index: 1;
-  justify-self: end;
-  align-self: start;
-  width: 13.5rem;
-  margin-top: var(--edge);
-}
+section { z-index: 1; }
 
 dl { display: grid; grid-template-columns: minmax(0, 1fr); gap: 0.1rem; margin: 0; font-size: 1rem; }
 dl > div { position: relative; display: grid; grid-template-columns: minmax(0, 1fr) 3ch; }
@@ -56,27 +49,6 @@ dl > div:has([aria-pressed="true"]) {
   padding-top: 0.3rem;
   border-top: 1px solid var(--soft-ink);
   font-style: italic;
-}
-
-@media (width < 62.5rem) and (height >= 37.5rem) and (aspect-ratio < 11 / 8), (width < 40rem) {
-  section { width: 100%; margin-top: 1.5rem; }
-}
-
-/* It starts below the calf's buttons, its name and the braid, where the story leaves it room. */
-@media (22.5rem <= width < 37.5rem) {
-  section {
-    grid-area: calf;
-    justify-self: start;
-    width: 44%;
-    margin-top: calc(var(--control-height) + 7.2rem);
-  }
-
-  dl { font-size: min(1rem, 3.9vw); }
-  div:not(.total) > dt::before { width: 1rem; margin-right: 0.35rem; }
-}
-
-@media (width >= 40rem) and (height < 37.5rem) {
-  section { justify-self: center; width: 13.5rem; margin-top: 1rem; }
 }
 
 /* A high-contrast theme drops the tint, so there the row is ringed, in the theme's own colors. */

@@ -4,7 +4,7 @@ import ./family { Family }
 import ./following
 
 pub view TallyPanel(tally: Tally) {
-  <section aria-label="The count">
+  <section class="tally-panel" aria-label="The count">
     <dl>
       <div class="corral">
         <Count count={tally.in_corral} most={tally.total()}>"In the corral"</Count>
