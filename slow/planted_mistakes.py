@@ -26,10 +26,10 @@ MISTAKES = [
      ("reindeer.css", ".dabs path {", ".dabs path { rotate: 5deg;")),
     ("a calf's paint comes four minutes early, by the rules",
      "stet test site/src/reindeer.tests --only bare",
-     ("reindeer.stet", "paint_at(now)", "paint_at(min(now + 4_000, dusk))")),
+     ("reindeer.stet", "paint_at(now)", "paint_at(min(now + 4_000, 360_000))")),
     ("a calf's paint comes four minutes early, by the picture",
      "stet test site/src/reindeer.tests --only seen",
-     ("reindeer.stet", "paint_at(now)", "paint_at(min(now + 4_000, dusk))")),
+     ("reindeer.stet", "paint_at(now)", "paint_at(min(now + 4_000, 360_000))")),
     ("the herd's lanes are mirrored, by the rules",
      "stet test site/src/reindeer.tests --only once",
      ("reindeer.stet", "(members[i])", "(Route { ..members[i], lane: 10_000 - members[i].lane })")),
@@ -41,8 +41,8 @@ MISTAKES = [
      ("trails.stet", "dab(pair.mother, now)", "dab(pair.mother, 0)")),
     ("a followed calf is painted early",
      "stet test site/src/calf_panel.tests",
-     ("trails.stet", "<Calf pair={pair} now={now}/>",
-      "<Calf pair={Pair { ..pair, meets: 1 }} now={now}/>")),
+     ("trails.stet", "<Calf pair={pair} now={now} framing={:wide}",
+      "<Calf pair={Pair { ..pair, meets: 1 }} now={now} framing={:wide}")),
     ("a trail is wrong between its ends",
      "stet test site/src/trails.tests --only been",
      ("trails.stet", "(step * stride)", "(step * stride / (if step < 200 { 2 } else { 1 }))")),
@@ -70,7 +70,7 @@ MISTAKES = [
       "reindeer(Point.of(Spot { ..route.spot_at(now), bearing: route.spot_at(now).bearing + 4_000 })")),
     ("calves are drawn to one side of their gates",
      "stet test site/src/fences.tests --only calf",
-     ("reindeer.stet", "translate({@at.x} ", "translate({@at.x + 20.0} ")),
+     ("pose.stet", "translate({@at.x} ", "translate({@at.x + 20.0} ")),
     ("the sun is lower while the day runs back",
      "stet prove site/src/scene.stet",
      ("scene.stet", "Sun.at(reel.now)",
@@ -145,7 +145,7 @@ MISTAKES = [
      ("hand.stet", "reach: miss }", "reach: @reach }")),
     ("picking: a name can be touched up close, where it isn't written",
      "stet test site/src/pen_name.tests --only close",
-     ("hand.stet", "not following.is_close and @name_under", "@name_under")),
+     ("hand.stet", "following.framing is :wide and @name_under", "@name_under")),
     ("picking: the mother's antlers count as snow",
      "stet test site/src/reindeer.tests --only anywhere",
      ("shapes.stet", "rounded_outline(close_reindeer_parts)", "rounded_outline(close_reindeer_parts[..1])")),

@@ -6,7 +6,7 @@ import ./day { Tick, dawn }
 import ./herd
 import ./pair { Pair }
 import ./point { Point }
-import ./reindeer { heading }
+import ./pose { heading }
 import ./share { ease, fraction, progress, whole }
 
 // A puff lasts this long. The pair has several in the air at once, so there's always one to see.

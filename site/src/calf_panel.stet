@@ -28,8 +28,8 @@ pub view CalfPanel() {
         if @is_following { "Another calf" } else { "Follow a calf" }
       </button>
       if @is_following {
-        <button class="closer" on.click={following.toggle_closeness()}>
-          if following.is_close { "See it all" } else { "Look closer" }
+        <button class="closer" on.click={following.toggle_framing()}>
+          if following.framing is :close { "See it all" } else { "Look closer" }
         </button>
         <button on.click={following.follow(none)}>"Let go"</button>
       }

@@ -10,6 +10,9 @@ pub const reach = 500.0
 // Up close, the square is 16 m wider than the two are apart.
 const elbow_room = 160.0
 
+// Which of the picture's two views is shown.
+pub type Framing = wide | close
+
 // The zoom is how many of the frame's units there are to one on the ground.
 pub data Camera { middle: Point, zoom: F64 }
 

@@ -1,5 +1,5 @@
 // Which calf is being followed, and how closely, or else which family is picked out.
-import ./camera { Camera }
+import ./camera { Camera, Framing }
 import ./family { Family }
 import ./herd
 import ./pair { Pair }
@@ -7,7 +7,11 @@ import ./span { Span }
 import ./winding
 
 // The calf is given by its place in herd.pairs. With no calf, there's nothing to be close to.
-pub type Subject = whole_herd | calf(index: Int, is_close: Bool) | family(Family)
+pub type Subject = whole_herd | calf(index: Int, framing: Framing) | family(Family)
+
+pub fn Subject.framing(self) -> Framing {
+  if self is :calf(_, framing) { framing } else { :wide }
+}
 
 pub var subject = Subject.whole_herd
 
@@ -15,18 +19,16 @@ pub live has_subject = @subject is not :whole_herd
 pub live picked_family: Family? = if @subject is :family(family) { family } else { none }
 pub live followed_calf: Int? = if @subject is :calf(index, _) { index } else { none }
 pub live followed_pair: Pair? = @followed_calf.map(index => herd.pairs[index])
-pub live is_close: Bool = @subject is :calf(_, true)
-pub live close_pair: Pair? = if @is_close { @followed_pair } else { none }
+pub live framing: Framing = @subject.framing()
 
-pub live camera_now: Camera = if @close_pair is some(pair) {
-  Camera.close_on(Span.of(pair, winding.now))
-} else {
-  Camera.wide(winding.now)
+pub live camera_now: Camera = match (@framing, @followed_pair) {
+  (:close, some(pair)) => Camera.close_on(Span.of(pair, winding.now))
+  else => Camera.wide(winding.now)
 }
 
 // Following none lets go of a family as well.
 pub fn follow(calf: Int?) {
-  @subject = if calf is some(index) { :calf(index, @is_close) } else { :whole_herd }
+  @subject = if calf is some(index) { :calf(index, @framing) } else { :whole_herd }
 }
 
 pub fn toggle_family(family: Family) {
@@ -39,6 +41,7 @@ pub fn follow_next() {
   follow((@followed_calf.map(index => index + 1) else first_lost) % herd.pairs.size)
 }
 
-pub fn toggle_closeness() {
-  if @followed_calf is some(index) { @subject = :calf(index, not @is_close) }
+pub fn toggle_framing() {
+  index = @followed_calf else return
+  @subject = :calf(index, if @framing is :wide { :close } else { :wide })
 }

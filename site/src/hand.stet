@@ -100,7 +100,7 @@ fn Fingertip.of(event: PointerEvent) -> Fingertip {
 
 fn Fingertip.target(self, now: Tick) -> Target {
   // The names aren't written up close.
-  if not following.is_close and @name_under(now) is some(family) { return :name(family) }
+  if following.framing is :wide and @name_under(now) is some(family) { return :name(family) }
   if @calf_under(now) is some(calf) { :calf(calf) } else { :snow }
 }
 

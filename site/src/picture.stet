@@ -30,7 +30,7 @@ pub view Picture() {
       viewBox="{-reach} {-reach} {2.0 * reach} {2.0 * reach}"
       role="img"
       aria-label="The herd, seen from above"
-      class.close={following.is_close}
+      class.close={following.framing is :close}
       class.held={hand.is_holding}
       class.over-target={hand.hovered is not :snow}
       on.pointerleave={hand.leave()}
@@ -40,11 +40,11 @@ pub view Picture() {
       on.pointercancel={hand.cancel(event)}
       on.lostpointercapture={hand.cancel(event)}
     >
-      if following.is_close { <Sheet/> }
-      <g clip-path={if following.is_close { "url(#sheet)" } else { "none" }}>
+      if following.framing is :close { <Sheet/> }
+      <g clip-path={if following.framing is :close { "url(#sheet)" } else { "none" }}>
         <Ground now={winding.now} tally={winding.tally} sun={winding.sun_now}/>
       </g>
-      if not following.is_close {
+      if following.framing is :wide {
         <Glow sun={winding.sun_now}/>
         for family in Family.all { <PenName family={family} now={winding.now}/> }
       }
@@ -63,7 +63,7 @@ view Ground(now: Tick, tally: Tally, sun: Sun) {
     <Woods sun={sun} horizon={1.2 * reach / camera.zoom_at(now)}/>
     <Petals now={now} tally={tally}/>
     <Shadows now={now} sun={sun}/>
-    if following.is_close {
+    if following.framing is :close {
       <Watercolor now={now} lens={@lens}/>
       <CloseHerd now={now} lens={@lens}/>
     } else {
@@ -71,19 +71,19 @@ view Ground(now: Tick, tally: Tally, sun: Sun) {
     }
     <Storm tally={tally}/>
     <Weather now={now}/>
-    if following.is_close { <HerdBreath now={now} lens={@lens}/> }
+    if following.framing is :close { <HerdBreath now={now} lens={@lens}/> }
     if hand.hovered is :calf(calf) {
       <g style.--thinning={@thinning}>
         <Halo at={Point.of(herd.pairs[calf].calf_spot_at(now))} radius={10.0}/>
       </g>
     }
-    <Calves now={now} is_close={following.is_close}/>
+    <Calves now={now} framing={following.framing}/>
     if following.has_subject { <Veil now={now}/> }
     if following.picked_family is some(family) { <BoldFamily family={family} now={now}/> }
     <Fences now={now}/>
     if following.followed_pair is some(pair) {
       <g style.--thinning={@thinning}>
-        if following.is_close {
+        if following.framing is :close {
           <CloseTrails pair={pair} now={now}/>
         } else {
           <Trails pair={pair} now={now}/>

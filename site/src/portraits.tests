@@ -6,8 +6,8 @@ import ./driving { set_minutes }
 import ./family { Family }
 import ./herd
 import ./point { Point }
+import ./pose { heading }
 import ./reading { attribute, in_frame, numbers, picture }
-import ./reindeer
 import ./share { fraction }
 import ./span { Span }
 
@@ -63,9 +63,9 @@ fn photograph_closely(calf: Int, minutes: Int) -> Text {
 
   (pair, now, frame) = (herd.pairs[calf], minutes * minute, tab.bounding_box(picture))
   here = Point.of(pair.calf_spot_at(now))
-  beside = Point.toward(reindeer.heading(:calf(pair), now) + 90.0)
+  beside = Point.toward(heading(:calf(pair), now) + 90.0)
   mother = Point.of(pair.mother.spot_at(now))
-  her_nose = Point.toward(reindeer.heading(:grown(pair.mother), now))
+  her_nose = Point.toward(heading(:grown(pair.mother), now))
   spots = [
     here,
     here + beside * 2.6,
@@ -113,7 +113,7 @@ fn photograph_picked(family: Family, minutes: Int) -> Text {
       :calf(pair) => "{pair.mother.family.name} calf {fraction(pair.paint_at(now))}"
     }
 
-    flank = spots[i] + Point.toward(reindeer.heading(animal, now) + 90.0) * 2.7
+    flank = spots[i] + Point.toward(heading(animal, now) + 90.0) * 2.7
     places = [spots[i], flank].map(spot => pixel(spot * zoom, frame).coordinates())
     found.push("{kind} {places.join(" ")}")
   }

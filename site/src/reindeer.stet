@@ -1,22 +1,20 @@
 // Each reindeer is a translucent dab, which drags a thinner wash of its color behind it. Where the
 // five colors' washes overlap, they make gray.
 import ./animal { Animal }
-import ./camera { Camera }
-import ./day { Tick, dawn, dusk }
+import ./camera { Camera, Framing }
+import ./day { Tick, dawn }
 import ./family { Family }
 import ./following { Subject }
 import ./ground { Spot, full_turn }
 import ./herd
 import ./pair { Pair }
 import ./point { Point }
+import ./pose { Pose, heading }
 import ./route { Route }
 import ./shapes
 import ./share { fraction }
 
-// An animal faces the way that it moves over this many ticks before and after.
-const glance = 150
-
-// Its wash covers the ground that it has crossed in this many ticks.
+// An animal's wash covers the ground that it has crossed in this many ticks.
 const wash_time = 4_400
 
 // A shape for each animal would be too many for the browser to move, so the herd is painted in
@@ -60,7 +58,7 @@ pub view BoldFamily(family: Family, now: Tick) {
     </g>
     <g>
       for pair in herd.pairs.filter(pair => pair.mother.family == family) key pair.calf_name {
-        <Calf pair={pair} now={now}/>
+        <Calf pair={pair} now={now} framing={:wide}/>
       }
     </g>
   </g>
@@ -75,45 +73,28 @@ pub view CloseHerd(now: Tick, lens: Camera) {
         <path
           class="{route.family.name}"
           d={shapes.close_reindeer}
-          transform={close_placement(:grown(route), now)}
+          transform={Pose.of(:grown(route), now, :close).transform()}
         />
       }
     }
   </g>
 }
 
-pub view Calves(now: Tick, is_close: Bool) {
+pub view Calves(now: Tick, framing: Framing) {
   <g class="calves">
-    for pair in herd.pairs key pair.calf_name { <Calf pair={pair} now={now} is_close={is_close}/> }
+    for pair in herd.pairs key pair.calf_name { <Calf pair={pair} now={now} framing={framing}/> }
   </g>
 }
 
-pub view Calf(pair: Pair, now: Tick, is_close: Bool = false) {
+pub view Calf(pair: Pair, now: Tick, framing: Framing) {
   live paint = fraction(pair.paint_at(now))
 
   <path
     class="calf {pair.mother.family.name}"
-    d={if is_close { shapes.close_calf[..] } else { shapes.calf }}
-    transform={Pose.of(:calf(pair), now, is_close).transform()}
+    d={if framing is :close { shapes.close_calf[..] } else { shapes.calf }}
+    transform={Pose.of(:calf(pair), now, framing).transform()}
     style.--paint={@paint}
   />
-}
-
-// Where an animal is drawn, and which way it faces. Up close, that's ten times as fine.
-data Pose { at: Point, degrees: F64 }
-
-fn Pose.of(animal: Animal, now: Tick, is_close: Bool) -> Pose {
-  places = if is_close { 1 } else { 0 }
-  Pose {
-    at: Point.of(animal.spot_at(now)).round_to(places + 1),
-    degrees: heading(animal, now).round_to(places),
-  }
-}
-
-fn Pose.transform(self) -> Text { "translate({@at.x} {@at.y}) rotate({@degrees})" }
-
-pub fn close_placement(animal: Animal, now: Tick) -> Text {
-  Pose.of(animal, now, is_close: true).transform()
 }
 
 // The calf that a touch on the ground stands for, in either view. That's the nearest shape within
@@ -130,7 +111,7 @@ pub fn calf_drawn_at(point: Point, reach: F64, now: Tick, lens: Camera, subject:
 
   if subject is :calf(index, _) { shapes_near.push((index, :grown(herd.pairs[index].mother))) }
 
-  gaps = shapes_near.map(((_, animal)) => gap_to(animal, point, now, subject is :calf(_, true)))
+  gaps = shapes_near.map(((_, animal)) => gap_to(animal, point, now, subject.framing()))
   nearest = try gaps.min()
   if nearest <= reach { shapes_near[try gaps.find(nearest)].0 } else { none }
 }
@@ -145,26 +126,20 @@ fn calves_from_the_top(subject: Subject) -> List<Int> {
 }
 
 // How far a point on the ground is from an animal's shape, as that's drawn. It's zero inside.
-fn gap_to(animal: Animal, point: Point, now: Tick, is_close: Bool) -> F64 {
-  pose = Pose.of(animal, now, is_close)
+fn gap_to(animal: Animal, point: Point, now: Tick, framing: Framing) -> F64 {
+  pose = Pose.of(animal, now, framing)
   offset = point - pose.at
   unturned = Point.toward(offset.degrees() - pose.degrees) * offset.length()
-  match (animal, is_close) {
-    (:calf(_), false) => shapes.calf_outline.gap_to(unturned)
-    (:calf(_), true) => shapes.close_calf_outline.gap_to(unturned)
-    (:grown(_), false) => shapes.reindeer_outline(heading(animal, now)).gap_to(offset)
-    (:grown(_), true) => shapes.close_reindeer_outline.gap_to(unturned)
+  match (animal, framing) {
+    (:calf(_), :wide) => shapes.calf_outline.gap_to(unturned)
+    (:calf(_), :close) => shapes.close_calf_outline.gap_to(unturned)
+    (:grown(_), :wide) => shapes.reindeer_outline(heading(animal, now)).gap_to(offset)
+    (:grown(_), :close) => shapes.close_reindeer_outline.gap_to(unturned)
   }
 }
 
 pub fn dab(route: Route, now: Tick) -> Text {
   shapes.reindeer(Point.of(route.spot_at(now)), heading(:grown(route), now))
-}
-
-pub fn heading(animal: Animal, now: Tick) -> F64 {
-  behind = Point.of(animal.spot_at(max(now - glance, dawn)))
-  ahead = Point.of(animal.spot_at(min(now + glance, dusk)))
-  (ahead - behind).degrees()
 }
 
 // A curve through three spots on the animal's track.

@@ -1,5 +1,5 @@
 import test_tabs { BrowserTab, css, open_tab }
-import ./day { minute }
+import ./day { dusk, minute }
 import ./driving { look_closely_at_sleet, set_minutes, sleet }
 import ./pen_name
 import ./reading {
@@ -173,8 +173,8 @@ test "where two calves overlap up close, a touch picks the one that's drawn on t
       // followed.
       lens = Camera { middle: at, zoom: 5.0 }
       stranger = spots.find_where(spot => spot.distance_to(at) > 20.0) else panic("all in a heap")
-      expect calf_drawn_at(at, 4.0, now, lens, :calf(stranger, true)) == over
-      expect calf_drawn_at(at, 4.0, now, lens, :calf(under, true)) == under
+      expect calf_drawn_at(at, 4.0, now, lens, :calf(stranger, :close)) == over
+      expect calf_drawn_at(at, 4.0, now, lens, :calf(under, :close)) == under
       overlaps += 1
     }
   }
@@ -200,7 +200,7 @@ test "up close, a calf that's out of the picture can't be touched" {
   at = Point.of(herd.pairs[0].calf_spot_at(dusk))
   for (beyond, is_picked) in [(3.0, true), (6.0, false)] {
     lens = Camera { middle: at + Point { x: 100.0 + beyond }, zoom: 5.0 }
-    expect (calf_drawn_at(at + Point { x: beyond }, 8.0, dusk, lens, :calf(59, true)) == 0)
+    expect (calf_drawn_at(at + Point { x: beyond }, 8.0, dusk, lens, :calf(59, :close)) == 0)
       == is_picked
   }
 }
@@ -213,13 +213,13 @@ test "up close, a touch anywhere on the mother keeps the pair, unless it's on an
   for followed, pair in herd.pairs {
     now = (followed * 6 + 3) * minute
     lens = Camera.close_on(Span.of(pair, now))
-    pose = Pose.of(:grown(pair.mother), now, is_close: true)
+    pose = Pose.of(:grown(pair.mother), now, :close)
     for part in outline + [Point {}] {
       at = pose.at + Point.toward(pose.degrees + part.degrees()) * part.length()
-      gaps = herd.pairs.map(other => gap_to(:calf(other), at, now, is_close: true))
+      gaps = herd.pairs.map(other => gap_to(:calf(other), at, now, :close))
       picked =
-        calf_drawn_at(at, 12.0, now, lens, :calf(followed, true)) else panic("the pair is let go")
-      expect calf_drawn_at(at, 1e-9, now, lens, :calf(followed, true)) == picked
+        calf_drawn_at(at, 12.0, now, lens, :calf(followed, :close)) else panic("the pair is let go")
+      expect calf_drawn_at(at, 1e-9, now, lens, :calf(followed, :close)) == picked
       if gaps.any(gap => gap <= 0.0) {
         expect gaps[picked] <= 0.0
         if picked != followed { on_another += 1 }
@@ -238,11 +238,11 @@ test "up close, a touch just beside the mother counts, and one that's well away 
   mother = Point.of(pair.mother.spot_at(now))
   beside = Point.toward(heading(:grown(pair.mother), now) + 90.0)
   lens = Camera.close_on(Span.of(pair, now))
-  expect calf_drawn_at(mother + beside * 7.0, 4.0, now, lens, :calf(sleet, true)) == sleet
-  expect calf_drawn_at(mother + beside * 9.0, 4.0, now, lens, :calf(sleet, true)) is none
+  expect calf_drawn_at(mother + beside * 7.0, 4.0, now, lens, :calf(sleet, :close)) == sleet
+  expect calf_drawn_at(mother + beside * 9.0, 4.0, now, lens, :calf(sleet, :close)) is none
 
   // She's only special while her own calf is followed.
-  expect calf_drawn_at(mother, 4.0, now, lens, :calf(sleet - 1, true)) is none
+  expect calf_drawn_at(mother, 4.0, now, lens, :calf(sleet - 1, :close)) is none
 }
 
 // Each calf's shape, place, color and paint.

@@ -5,7 +5,8 @@ import ./day { Tick, dawn, dusk, minute }
 import ./ground { Pen, pen_at }
 import ./pair { Pair }
 import ./point { Point }
-import ./reindeer { Calf, close_placement, dab }
+import ./pose { Pose }
+import ./reindeer { Calf, dab }
 import ./shapes
 import ./span { Span }
 
@@ -26,7 +27,7 @@ pub view Trails(pair: Pair, now: Tick) {
     <Halo at={Point.of(pair.mother.spot_at(now))} radius={17.0}/>
     <Halo at={Point.of(pair.calf_spot_at(now))} radius={10.0}/>
     <path class="mother" d={dab(pair.mother, now)}/>
-    <Calf pair={pair} now={now}/>
+    <Calf pair={pair} now={now} framing={:wide}/>
   </g>
 }
 
@@ -50,7 +51,7 @@ view Trail(animal: Animal, now: Tick, pen: Pen) {
 // cross, the rings go under both, the calf has a white rim, and its mother's outline goes over it.
 pub view CloseTrails(pair: Pair, now: Tick) {
   live span = Span.of(pair, now)
-  live placed = close_placement(:grown(pair.mother), now)
+  live placed = Pose.of(:grown(pair.mother), now, :close).transform()
 
   <g class="trails {pair.mother.family.name}">
     <Halo at={@span.mother} radius={17.0}/>
@@ -59,8 +60,8 @@ pub view CloseTrails(pair: Pair, now: Tick) {
     <g class="of-calf"><path class="fresh" d={fresh_path(:calf(pair), now)}/></g>
     <PairBreath pair={pair} now={now}/>
     <path class="mother wet" d={shapes.close_reindeer} transform={@placed}/>
-    <path class="rim" d={shapes.close_calf} transform={close_placement(:calf(pair), now)}/>
-    <Calf pair={pair} now={now} is_close={true}/>
+    <path class="rim" d={shapes.close_calf} transform={Pose.of(:calf(pair), now, :close).transform()}/>
+    <Calf pair={pair} now={now} framing={:close}/>
     <path class="her-outline" d={shapes.close_reindeer} transform={@placed}/>
   </g>
 }
