@@ -77,16 +77,16 @@ MISTAKES = [
       "Sun.at(if reel.drive is :running(0, _) { 0 } else { reel.now })")),
     ("the snow stops while the herd is held",
      "stet test site/src/moments.tests --only midst",
-     ("picture.stet", "<Weather now={now}", "<Weather now={if hand.is_holding { 0 } else { now }}")),
+     ("picture.stet", "<Snowfall now={now}", "<Snowfall now={if hand.is_holding { 0 } else { now }}")),
     ("the mist closes in during Play",
      "test/either_way.py",
      ("picture.stet", "{1.2 * reach", "{(if winding.is_playing { 1.0 } else { 1.2 }) * reach")),
     ("the snow falls by the frame",
      "stet prove",
      ("weather.stet", "d={snowfall(now)}", "d={snowfall(max(now - @frames, 0))}"),
-     ("weather.stet", "pub view Weather",
+     ("weather.stet", "pub view Snowfall",
       "var frames = 0\ntask fall {\n  loop {\n    _ = await Window.next_frame()\n"
-      "    @frames += 1\n  }\n}\n\npub view Weather")),
+      "    @frames += 1\n  }\n}\n\npub view Snowfall")),
     ("a mother in the herd isn't quite her calf's",
      "stet prove site/src/herd.stet",
      ("herd.stet", "(pair => pair.mother)", "(pair => Route { ..pair.mother, sway: 0 })")),

@@ -1,18 +1,25 @@
-// Up close, breath is seen leaving the animals' noses. It's worked out from the time, like the
-// rest.
+// Clouds of breath hang over the herd in both views, and up close, plumes are also seen leaving the
+// animals' noses. Both are worked out from the time, so winding back draws them in again.
 import ./animal { Animal }
 import ./camera { Camera }
-import ./day { Tick, dawn }
+import ./day { Tick, dawn, minute }
 import ./herd
 import ./pair { Pair }
 import ./point { Point }
 import ./pose { heading }
-import ./share { ease, fraction, progress, whole }
+import ./route { Route }
+import ./shapes
+import ./share { ease, fraction, progress, wave, whole }
+import ./weather { wind }
 
-// A puff lasts this long. The pair has several in the air at once, so there's always one to see.
+const cloud_count = 22
+const cloud_life = 14 * minute
+
+// A plume is made of puffs, which last this long. The pair has several in the air at once, so
+// there's always one to see.
 const puff_life = 3_000
 
-// Besides the pair, one grown animal in this many is seen to breathe.
+// Besides the pair, one grown animal in this many has a plume.
 const breather_spacing = 9
 
 // How far a puff drifts before it's gone.
@@ -21,7 +28,34 @@ const breeze = Point { x: 9.0, y: -4.0 }
 // No part of a puff is further than this from the animal that breathed it.
 const plume_radius = 55.0
 
-pub view HerdBreath(now: Tick, lens: Camera) {
+pub view BreathClouds(now: Tick) {
+  <radialGradient id="breath">
+    <stop offset="0" stop-color="white" stop-opacity="0.5"/>
+    <stop offset="0.5" stop-color="white" stop-opacity="0.2"/>
+    <stop offset="1" stop-color="white" stop-opacity="0"/>
+  </radialGradient>
+  <g class="breath" fill="url(#breath)">
+    for i in 0..cloud_count {
+      <Cloud route={herd.grown[i * herd.grown.size / cloud_count]} now={now}/>
+    }
+  </g>
+}
+
+// A cloud stays behind where it was breathed, and swells and fades as the wind takes it.
+view Cloud(route: Route, now: Tick) {
+  live ticks_old = (now + route.sway) % cloud_life
+  live age = F64(@ticks_old) / F64(cloud_life)
+  live at = Point.of(route.spot_at(max(now - @ticks_old, dawn))) + wind * @age
+
+  <circle
+    cx={@at.x}
+    cy={@at.y}
+    r={8.0 + 34.0 * @age}
+    fill-opacity={fraction(wave(@ticks_old, cloud_life))}
+  />
+}
+
+pub view HerdPlumes(now: Tick, lens: Camera) {
   <radialGradient id="puff" fy="0.4">
     <stop offset="0" stop-color="white" stop-opacity="0.9"/>
     <stop offset="0.5" stop-color="white" stop-opacity="0.6"/>
@@ -36,7 +70,7 @@ pub view HerdBreath(now: Tick, lens: Camera) {
   }
 }
 
-pub view PairBreath(pair: Pair, now: Tick) {
+pub view PairPlumes(pair: Pair, now: Tick) {
   <Plume animal={:grown(pair.mother)} now={now} puffs={14}/>
   <Plume animal={:calf(pair)} now={now} puffs={11}/>
 }
@@ -55,8 +89,8 @@ data Puff { at: Point, radius: F64, thickness: F64 }
 // A puff is blown ahead from the nose, and then swells, curls aside and drifts off as it thins.
 fn Puff.of(animal: Animal, now: Tick, head_start: Int) -> Puff {
   (nose, size, sway) = match animal {
-    :grown(route) => (14.0, 1.0, route.sway)
-    :calf(pair) => (5.6, 0.62, pair.meets)
+    :grown(route) => (shapes.reindeer_nose, 1.0, route.sway)
+    :calf(pair) => (shapes.calf_nose, 0.62, pair.meets)
   }
 
   ticks_old = (now + sway + head_start) % puff_life

@@ -1,6 +1,6 @@
 // The corral from high above. No layer remembers an earlier frame.
 import ./animal { Tally }
-import ./breath { HerdBreath }
+import ./breath { BreathClouds, HerdPlumes }
 import ./camera { reach }
 import ./day { Tick, minute }
 import ./family { Family }
@@ -17,7 +17,7 @@ import ./stains { Petals, Storm, Veil }
 import ./sun { Sun }
 import ./trails { CloseTrails, Halo, Trails }
 import ./watercolor { Sheet, Watercolor }
-import ./weather { Weather }
+import ./weather { Snowfall }
 import ./winding
 import ./woods { Woods }
 
@@ -70,8 +70,9 @@ view Ground(now: Tick, tally: Tally, sun: Sun) {
       <Herd now={now}/>
     }
     <Storm tally={tally}/>
-    <Weather now={now}/>
-    if following.framing is :close { <HerdBreath now={now} lens={@lens}/> }
+    <BreathClouds now={now}/>
+    <Snowfall now={now}/>
+    if following.framing is :close { <HerdPlumes now={now} lens={@lens}/> }
     if hand.hovered is :calf(calf) {
       <g style.--thinning={@thinning}>
         <Halo at={Point.of(herd.pairs[calf].calf_spot_at(now))} radius={10.0}/>

@@ -3,7 +3,12 @@
 import ./outline { Outline, along_curve }
 import ./point { Point }
 
-// It faces the top of the picture, and has one curve for each flank.
+// How far ahead of where it stands an animal's nose is, which is where its breath comes from. Its
+// shapes in the two views differ there by a centimeter, a tenth of a unit.
+pub const calf_nose = 5.6
+pub const reindeer_nose = 14.0
+
+// A calf faces the top of the picture, and has one curve for each flank.
 const calf_curves: List<List<Point>> = [
   [(0.0, -5.5), (2.0, -5.5), (3.6, 5.0), (0.0, 5.0)],
   [(0.0, 5.0), (-3.6, 5.0), (-2.0, -5.5), (0.0, -5.5)],
@@ -18,15 +23,16 @@ pub const calf_outline = Outline { parts: [calf_curves.flat_map(curve => along_c
 // Up close there's room for ears and tines. Each is as long as it is from afar.
 const close_calf_parts: List<List<Point>> = [
   mirrored([
-    (0.35, -5.6), (0.65, -4.7), (0.9, -3.8), (2.4, -3.7), (2.1, -2.9), (0.7, -3.0), (0.7, -2.1),
-    (1.8, -1.1), (1.7, 0.9), (2.2, 2.9), (1.5, 4.4), (0.4, 4.4), (0.3, 5.1),
+    (0.35, -calf_nose), (0.65, -4.7), (0.9, -3.8), (2.4, -3.7), (2.1, -2.9), (0.7, -3.0),
+    (0.7, -2.1), (1.8, -1.1), (1.7, 0.9), (2.2, 2.9), (1.5, 4.4), (0.4, 4.4), (0.3, 5.1),
   ]),
 ]
 
 const close_reindeer_parts: List<List<Point>> = [
   mirrored([
-    (0.8, -14.1), (1.1, -12.2), (1.6, -10.2), (1.4, -8.9), (3.7, -8.2), (3.0, -7.3), (1.3, -7.9),
-    (1.8, -5.8), (3.6, -3.6), (3.1, 0.6), (4.0, 5.4), (3.0, 8.8), (0.8, 8.8), (0.5, 10.0),
+    (0.8, -reindeer_nose - 0.1), (1.1, -12.2), (1.6, -10.2), (1.4, -8.9), (3.7, -8.2),
+    (3.0, -7.3), (1.3, -7.9), (1.8, -5.8), (3.6, -3.6), (3.1, 0.6), (4.0, 5.4), (3.0, 8.8),
+    (0.8, 8.8), (0.5, 10.0),
   ]),
   close_antler(1.0),
   close_antler(-1.0),
@@ -38,7 +44,7 @@ pub const close_reindeer: Text = rounded_path(close_reindeer_parts)
 pub const close_reindeer_outline: Outline = rounded_outline(close_reindeer_parts)
 
 // No part of an animal is further than this from where it stands.
-pub const calf_radius = 5.6
+pub const calf_radius: F64 = calf_nose
 pub const reindeer_radius = 16.0
 
 // An antler is one sweeping beam, with three tines in front.
@@ -86,7 +92,7 @@ fn curves_cutting(corners: [Point]) -> List<[Point; 3]> {
 }
 
 // The right half of a grown reindeer, from its nose around an antler to its tail.
-const head = [(0.7, -14.0), (1.5, -10.0)]
+const head = [(0.7, -reindeer_nose), (1.5, -10.0)]
 const antler = [(3.2, -8.8), (3.9, -11.6), (4.2, -8.4), (7.8, -9.6), (5.0, -7.2), (1.5, -8.6)]
 const body = [(1.7, -6.0), (3.4, -3.4), (3.5, 1.0), (3.7, 5.6), (2.8, 8.5), (1.0, 9.8)]
 

@@ -1,6 +1,6 @@
 // The paths of a calf and its mother through the day.
 import ./animal { Animal }
-import ./breath { PairBreath }
+import ./breath { PairPlumes }
 import ./day { Tick, dawn, dusk, minute }
 import ./ground { Pen, pen_at }
 import ./pair { Pair }
@@ -58,7 +58,7 @@ pub view CloseTrails(pair: Pair, now: Tick) {
     <Halo at={@span.calf} radius={10.0}/>
     <g class="of-mother"><path class="fresh" d={fresh_path(:grown(pair.mother), now)}/></g>
     <g class="of-calf"><path class="fresh" d={fresh_path(:calf(pair), now)}/></g>
-    <PairBreath pair={pair} now={now}/>
+    <PairPlumes pair={pair} now={now}/>
     <path class="mother wet" d={shapes.close_reindeer} transform={@placed}/>
     <path class="rim" d={shapes.close_calf} transform={Pose.of(:calf(pair), now, :close).transform()}/>
     <Calf pair={pair} now={now} framing={:close}/>

@@ -1,17 +1,12 @@
-// Breath and snowfall. Like the herd they're worked out from the time, so winding back draws the
-// breath in again and makes the snow rise.
+// The wind and the snowfall. Like the herd, the snow is worked out from the time, so winding back
+// makes it rise.
 import random
-import ./day { Tick, dawn, minute }
-import ./herd
+import ./day { Tick, minute }
 import ./point { Point }
-import ./route { Route }
-import ./share { fraction, progress, wave, whole }
+import ./share { progress, wave, whole }
 
-const breathers = 22
-const breath_time = 14 * minute
-
-// How far a breath drifts before it's gone.
-const wind = Point { x: 46.0, y: -20.0 }
+// How far a cloud of breath drifts before it's gone. The snow slants the same way.
+pub const wind = Point { x: 46.0, y: -20.0 }
 
 pub const snow_starts = 190 * minute
 pub const snow_ends = 280 * minute
@@ -29,32 +24,8 @@ fn scatter_flakes() -> List<Flake> {
   })
 }
 
-pub view Weather(now: Tick) {
-  <radialGradient id="breath">
-    <stop offset="0" stop-color="white" stop-opacity="0.5"/>
-    <stop offset="0.5" stop-color="white" stop-opacity="0.2"/>
-    <stop offset="1" stop-color="white" stop-opacity="0"/>
-  </radialGradient>
-  <g class="breath" fill="url(#breath)">
-    for i in 0..breathers {
-      <Breath route={herd.grown[i * herd.grown.size / breathers]} now={now}/>
-    }
-  </g>
+pub view Snowfall(now: Tick) {
   <path class="snowfall" d={snowfall(now)} stroke="white" stroke-width="3.6" stroke-opacity="0.85"/>
-}
-
-// A puff stays behind where it was breathed, and swells and fades as the wind takes it.
-view Breath(route: Route, now: Tick) {
-  live ticks_old = (now + route.sway) % breath_time
-  live age = F64(@ticks_old) / F64(breath_time)
-  live at = Point.of(route.spot_at(max(now - @ticks_old, dawn))) + wind * @age
-
-  <circle
-    cx={@at.x}
-    cy={@at.y}
-    r={8.0 + 34.0 * @age}
-    fill-opacity={fraction(wave(@ticks_old, breath_time))}
-  />
 }
 
 // From above, a falling flake seems to close in on the middle of the picture.
