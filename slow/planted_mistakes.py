@@ -77,10 +77,10 @@ MISTAKES = [
       "Sun.at(if reel.drive is :running(0, _) { 0 } else { reel.now })")),
     ("the snow stops while the herd is held",
      "stet test site/src/moments.tests --only midst",
-     ("picture.stet", "<Snowfall now={now}", "<Snowfall now={if hand.is_holding { 0 } else { now }}")),
+     ("layers.stet", "<Snowfall now={now}", "<Snowfall now={if hand.is_holding { 0 } else { now }}")),
     ("the mist closes in during Play",
      "test/either_way.py",
-     ("picture.stet", "{1.2 * reach", "{(if winding.is_playing { 1.0 } else { 1.2 }) * reach")),
+     ("layers.stet", "{1.2 * reach", "{(if winding.is_playing { 1.0 } else { 1.2 }) * reach")),
     ("the snow falls by the frame",
      "stet prove",
      ("weather.stet", "d={snowfall(now)}", "d={snowfall(max(now - @frames, 0))}"),
@@ -119,10 +119,10 @@ MISTAKES = [
      ("trails.css", "stroke: white", "stroke: none")),
     ("company: the ground runs on behind the words",
      "test/close_up.py",
-     ("picture.stet", '"url(#sheet)"', '"none"')),
+     ("layers.stet", '"url(#sheet)"', '"none"')),
     ("company: the blots stay put while the herd is held",
      "test/either_way_up_close.py",
-     ("picture.stet", "<Watercolor now={now}", "<Watercolor now={if hand.is_holding { 0 } else { now }}")),
+     ("layers.stet", "<Watercolor now={now}", "<Watercolor now={if hand.is_holding { 0 } else { now }}")),
     ("picking: the sentence leaves out the calves",
      "stet prove site/src/story.stet",
      ("story.stet", "family.head_count() - home", "family.grown - home")),
@@ -138,7 +138,7 @@ MISTAKES = [
      ("stains.css", "fill-opacity: 0.62", "fill-opacity: 0.95")),
     ("picking: the family stays put while the herd is held",
      "test/either_way_picked.py",
-     ("picture.stet", "<BoldFamily family={family} now={now}",
+     ("layers.stet", "<BoldFamily family={family} now={now}",
       "<BoldFamily family={family} now={if hand.is_holding { 0 } else { now }}")),
     ("picking: a calf nearby comes before a name",
      "stet test site/src/pen_name.tests --only before",
@@ -169,7 +169,7 @@ MISTAKES = [
      ("../layouts.css", "--title-room: 5.75rem", "--title-room: 3.25rem")),
     ("reaching: the pens' names keep their colors in high contrast",
      "test/dark.py",
-     ("picture.css", "fill: CanvasText;", "")),
+     ("pen_name.css", "fill: CanvasText;", "")),
 ]
 
 LEFT_OUT = shutil.ignore_patterns(".git", "tmp")

@@ -16,6 +16,16 @@ pub fn middle(family: Family, now: Tick) -> Point {
   Point.toward(F64(family.gate_degrees)) * distance
 }
 
+// A name lies across its pen's tip, whichever way up is easier to read.
+pub view PenName(family: Family, now: Tick) {
+  live at = middle(family, now)
+  live tilt = (family.gate_degrees + 90) % 180 - 90
+
+  <text class="{family.name}" transform="translate({@at.coordinates()}) rotate({@tilt})">
+    {family.title}
+  </text>
+}
+
 // How far a point of the frame is from the box around a name. It's zero inside.
 pub fn distance(point: Point, family: Family, now: Tick) -> F64 {
   offset = point - middle(family, now)

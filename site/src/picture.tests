@@ -1,6 +1,8 @@
 import test_tabs { css, open_tab }
 import ./driving { set_minutes }
+import ./family { Family }
 import ./herd
+import ./point { Point }
 import ./reading { attribute, dabs, is_inside, numbers, points, position, time_shown }
 
 with test_tabs

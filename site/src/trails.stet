@@ -8,7 +8,6 @@ import ./point { Point }
 import ./pose { Pose }
 import ./reindeer { Calf, dab }
 import ./shapes
-import ./span { Span }
 
 // A path has a point at each multiple of this many ticks.
 const stride = 400
@@ -24,8 +23,7 @@ pub view Trails(pair: Pair, now: Tick) {
   <g class="trails {pair.mother.family.name}">
     <g class="of-mother"><Trail animal={:grown(pair.mother)} now={now} pen={@pen}/></g>
     <g class="of-calf"><Trail animal={:calf(pair)} now={now} pen={@pen}/></g>
-    <Halo at={Point.of(pair.mother.spot_at(now))} radius={17.0}/>
-    <Halo at={Point.of(pair.calf_spot_at(now))} radius={10.0}/>
+    <PairRings pair={pair} now={now}/>
     <path class="mother" d={dab(pair.mother, now)}/>
     <Calf pair={pair} now={now} framing={:wide}/>
   </g>
@@ -50,17 +48,19 @@ view Trail(animal: Animal, now: Tick, pen: Pen) {
 // Up close, each path is only its latest stretch. So that neither animal is hidden where they
 // cross, the rings go under both, the calf has a white rim, and its mother's outline goes over it.
 pub view CloseTrails(pair: Pair, now: Tick) {
-  live span = Span.of(pair, now)
   live placed = Pose.of(:grown(pair.mother), now, :close).transform()
 
   <g class="trails {pair.mother.family.name}">
-    <Halo at={@span.mother} radius={17.0}/>
-    <Halo at={@span.calf} radius={10.0}/>
+    <PairRings pair={pair} now={now}/>
     <g class="of-mother"><path class="fresh" d={fresh_path(:grown(pair.mother), now)}/></g>
     <g class="of-calf"><path class="fresh" d={fresh_path(:calf(pair), now)}/></g>
     <PairPlumes pair={pair} now={now}/>
     <path class="mother wet" d={shapes.close_reindeer} transform={@placed}/>
-    <path class="rim" d={shapes.close_calf} transform={Pose.of(:calf(pair), now, :close).transform()}/>
+    <path
+      class="rim"
+      d={shapes.close_calf}
+      transform={Pose.of(:calf(pair), now, :close).transform()}
+    />
     <Calf pair={pair} now={now} framing={:close}/>
     <path class="her-outline" d={shapes.close_reindeer} transform={@placed}/>
   </g>
@@ -76,6 +76,15 @@ fn fresh_path(animal: Animal, now: Tick) -> Text {
   "M{ticks.map(tick => Point.of(animal.spot_at(tick)).fine_coordinates()).join(" ")}"
 }
 
-pub view Halo(at: Point, radius: F64) {
+view PairRings(pair: Pair, now: Tick) {
+  <Halo at={Point.of(pair.mother.spot_at(now))} radius={17.0}/>
+  <CalfRing pair={pair} now={now}/>
+}
+
+pub view CalfRing(pair: Pair, now: Tick) {
+  <Halo at={Point.of(pair.calf_spot_at(now))} radius={10.0}/>
+}
+
+view Halo(at: Point, radius: F64) {
   <circle class="halo" cx={at.x} cy={at.y} r={radius}/>
 }
