@@ -142,12 +142,12 @@ MISTAKES = [
       "<BoldFamily family={family} now={if hand.is_holding { 0 } else { now }}")),
     ("picking: a calf nearby comes before a name",
      "stet test site/src/pen_name.tests --only before",
-     ("hand.stet", "reach: miss }", "reach: @reach }")),
+     ("touch.stet", "name.gap < min(calf.gap, mother.gap)", "min(calf.gap, mother.gap) > reach")),
     ("picking: a name can be touched up close, where it isn't written",
      "stet test site/src/pen_name.tests --only close",
-     ("hand.stet", "following.framing is :wide and @name_under", "@name_under")),
+     ("touch.stet", "lens, subject.framing())", "lens, :wide)")),
     ("picking: the mother's antlers count as snow",
-     "stet test site/src/reindeer.tests --only anywhere",
+     "stet test site/src/touch.tests --only anywhere",
      ("shapes.stet", "rounded_outline(close_reindeer_parts)", "rounded_outline(close_reindeer_parts[..1])")),
     ("reaching: the braid takes a pinch for itself",
      "test/pinch.py",
@@ -157,10 +157,10 @@ MISTAKES = [
      ("app.stet", "hand.watch_for_pinch(event)", "hand.leave()")),
     ("reaching: a touch goes through a picked family's calf to a paled one",
      "test/touches.py",
-     ("reindeer.stet", "mother.family != picked", "mother.family == picked")),
+     ("touch.stet", "mother.family == picked", "mother.family != picked")),
     ("reaching: in the wide view, the mother is touched as if she faced the top",
      "test/touches.py",
-     ("reindeer.stet", "reindeer_outline(heading(animal, now))", "reindeer_outline(0.0)")),
+     ("touch.stet", "reindeer_outline(heading(animal, now))", "reindeer_outline(0.0)")),
     ("reaching: the sentence by the time keeps no room",
      "test/still_anywhere.py",
      ("clock_panel.stet", "story.all_of_herd", "story.all_of_herd[..0]")),

@@ -2,23 +2,11 @@
 import browser
 import extra/gestures { Flick, Motion, Pointers }
 import ./camera
-import ./day { Tick }
-import ./family { Family }
 import ./following
-import ./pen_name
 import ./point { Point }
 import ./reel { speed_flicked, ticks_stirred }
-import ./reindeer
+import ./touch { Fingertip, Target }
 import ./winding
-
-// A calf is a speck, so a touch within this many pixels of one counts. So it does for a name.
-const touch_reach = 20.0
-
-// A circle in the picture's frame.
-data Fingertip { at: Point, reach: F64 }
-
-// What a touch lands on. A calf is given by its place in herd.pairs.
-pub type Target = name(Family) | calf(Int) | snow
 
 var pointers = Pointers()
 var flick = Flick()
@@ -33,7 +21,7 @@ pub var is_pinching = false
 pub var has_stirred = false
 pub live is_holding = @holder is not none
 
-pub live hovered: Target = if @hovering is some(tip) { tip.target(winding.now) } else { :snow }
+pub live hovered: Target = if @hovering is some(tip) { target_under(tip) } else { :snow }
 
 // A press that opens a menu, as Ctrl and a click does on a Mac, may never be reported as lifted.
 pub fn can_take_hold(event: PointerEvent, held_by: Int?) -> Bool {
@@ -63,7 +51,7 @@ pub fn press(event: PointerEvent) {
 }
 
 pub fn move(event: PointerEvent) {
-  if not @is_holding and not event.touch { @hovering = Fingertip.of(event) }
+  if not @is_holding and not event.touch { @hovering = fingertip(event) }
   if @holder != event.id { return }
   motion = @pointers.move(event) else return
   @hovering = none
@@ -76,7 +64,7 @@ pub fn lift(event: PointerEvent) {
   if @holder != event.id { return }
   @holder = none
   if @pointers.lift(event) {
-    match Fingertip.of(event).target(winding.now) {
+    match target_under(fingertip(event)) {
       :name(family) => following.toggle_family(family)
       :calf(calf) => following.follow(calf)
       :snow => following.follow(none)
@@ -94,28 +82,10 @@ pub fn cancel(event: PointerEvent) {
 
 pub fn leave() { @hovering = none }
 
-fn Fingertip.of(event: PointerEvent) -> Fingertip {
-  Fingertip { at: in_frame(event), reach: touch_reach * pixel_size(event) }
-}
+fn fingertip(event: PointerEvent) -> Fingertip { Fingertip(in_frame(event), pixel_size(event)) }
 
-fn Fingertip.target(self, now: Tick) -> Target {
-  // The names aren't written up close.
-  if following.framing is :wide and @name_under(now) is some(family) { return :name(family) }
-  if @calf_under(now) is some(calf) { :calf(calf) } else { :snow }
-}
-
-// A touch that just misses a name still counts, unless it's nearer to a calf.
-fn Fingertip.name_under(self, now: Tick) -> Family? {
-  family = try Family.all.min_by(family => pen_name.distance(@at, family, now))
-  miss = pen_name.distance(@at, family, now)
-  if miss > @reach { return none }
-  nearer_calf = Fingertip { at: @at, reach: miss }.calf_under(now)
-  if nearer_calf is none { family } else { none }
-}
-
-fn Fingertip.calf_under(self, now: Tick) -> Int? {
-  lens = following.camera_now
-  reindeer.calf_drawn_at(lens.ground_under(@at), @reach / lens.zoom, now, lens, following.subject)
+fn target_under(tip: Fingertip) -> Target {
+  tip.target(winding.now, following.camera_now, following.subject)
 }
 
 // How far the day is wound by a stroke of so many pixels, which ends at the event.

@@ -1,10 +1,8 @@
 // Each reindeer is a translucent dab, which drags a thinner wash of its color behind it. Where the
 // five colors' washes overlap, they make gray.
-import ./animal { Animal }
 import ./camera { Camera, Framing }
 import ./day { Tick, dawn }
 import ./family { Family }
-import ./following { Subject }
 import ./ground { Spot, full_turn }
 import ./herd
 import ./pair { Pair }
@@ -95,47 +93,6 @@ pub view Calf(pair: Pair, now: Tick, framing: Framing) {
     transform={Pose.of(:calf(pair), now, framing).transform()}
     style.--paint={@paint}
   />
-}
-
-// The calf that a touch on the ground stands for, in either view. That's the nearest shape within
-// reach, where the followed calf's mother counts as her calf.
-pub fn calf_drawn_at(point: Point, reach: F64, now: Tick, lens: Camera, subject: Subject) -> Int? {
-  // A touch may be on several, and then the first of these wins.
-  var shapes_near = List<(Int, Animal)>()
-  for index in calves_from_the_top(subject) {
-    at = Point.of(herd.pairs[index].calf_spot_at(now))
-    if at.distance_to(point) <= reach + shapes.calf_radius and lens.sees(at, shapes.calf_radius) {
-      shapes_near.push((index, :calf(herd.pairs[index])))
-    }
-  }
-
-  if subject is :calf(index, _) { shapes_near.push((index, :grown(herd.pairs[index].mother))) }
-
-  gaps = shapes_near.map(((_, animal)) => gap_to(animal, point, now, subject.framing()))
-  nearest = try gaps.min()
-  if nearest <= reach { shapes_near[try gaps.find(nearest)].0 } else { none }
-}
-
-// Later calves are drawn over earlier ones, and the followed one or a picked family's over those.
-fn calves_from_the_top(subject: Subject) -> List<Int> {
-  List.filled_by(herd.pairs.size, index => Int(index)).reversed().sorted_by(index => match subject {
-    :whole_herd => false
-    :calf(followed, _) => index != followed
-    :family(picked) => herd.pairs[index].mother.family != picked
-  })
-}
-
-// How far a point on the ground is from an animal's shape, as that's drawn. It's zero inside.
-fn gap_to(animal: Animal, point: Point, now: Tick, framing: Framing) -> F64 {
-  pose = Pose.of(animal, now, framing)
-  offset = point - pose.at
-  unturned = Point.toward(offset.degrees() - pose.degrees) * offset.length()
-  match (animal, framing) {
-    (:calf(_), :wide) => shapes.calf_outline.gap_to(unturned)
-    (:calf(_), :close) => shapes.close_calf_outline.gap_to(unturned)
-    (:grown(_), :wide) => shapes.reindeer_outline(heading(animal, now)).gap_to(offset)
-    (:grown(_), :close) => shapes.close_reindeer_outline.gap_to(unturned)
-  }
 }
 
 pub fn dab(route: Route, now: Tick) -> Text {

@@ -1,12 +1,10 @@
 import test_tabs { BrowserTab, css, open_tab }
-import ./day { dusk, minute }
-import ./driving { look_closely_at_sleet, set_minutes, sleet }
-import ./pen_name
+import ./day { minute }
+import ./driving { look_closely_at_sleet, set_minutes }
 import ./reading {
   attribute, bold_animals, bold_calf, calf_numbered, corners, curve_ends, dab_paths, dabs, in_frame,
   is_inside, meters_across, paint, picture, points, position, sentence,
 }
-import ./span { Span }
 
 test "an animal's nose points the way that it's going, and its wash trails behind it" {
   now = each(0, 100_000, 350_000)
@@ -155,94 +153,6 @@ test "up close on a phone, Sleet is over 20 pixels long" with test_tabs {
   depths = curve_ends(attribute(tab, ".trails .calf", "d")).map(point => point.y)
   meters = ((depths.max() else 0.0) - (depths.min() else 0.0)) / 10.0
   expect meters / meters_across(tab) * tab.bounding_box(picture).width > 20.0
-}
-
-test "where two calves overlap up close, a touch picks the one that's drawn on top" {
-  var overlaps = 0
-  for minutes in 0..=360 {
-    now = minutes * minute
-    spots = herd.pairs.map(pair => Point.of(pair.calf_spot_at(now)))
-    for under, at in spots {
-      crowd = List.filled_by(60, i => Int(i)).filter(i => spots[i].distance_to(at) < 8.0)
-      [first, over] = crowd else continue
-
-      // At its waist, a calf reaches a little over 16 cm to each side.
-      if first != under or spots[over].distance_to(at) > 1.6 { continue }
-
-      // The touch is on the very middle of the lower calf, which is only on top while it's
-      // followed.
-      lens = Camera { middle: at, zoom: 5.0 }
-      stranger = spots.find_where(spot => spot.distance_to(at) > 20.0) else panic("all in a heap")
-      expect calf_drawn_at(at, 4.0, now, lens, :calf(stranger, :close)) == over
-      expect calf_drawn_at(at, 4.0, now, lens, :calf(under, :close)) == under
-      overlaps += 1
-    }
-  }
-
-  expect overlaps > 5
-}
-
-// A pen's name comes first, but is taken to be a little larger than it is.
-test "no part of a calf is ever where a touch would be on a pen's name" {
-  for minutes in 0..=360 {
-    now = minutes * minute
-    zoom = camera.zoom_at(now)
-    for pair in herd.pairs {
-      at = Point.of(pair.calf_spot_at(now)) * zoom
-      expect Family.all.all(
-        family => pen_name.distance(at, family, now) > shapes.calf_radius * zoom
-      )
-    }
-  }
-}
-
-test "up close, a calf that's out of the picture can't be touched" {
-  at = Point.of(herd.pairs[0].calf_spot_at(dusk))
-  for (beyond, is_picked) in [(3.0, true), (6.0, false)] {
-    lens = Camera { middle: at + Point { x: 100.0 + beyond }, zoom: 5.0 }
-    expect (calf_drawn_at(at + Point { x: beyond }, 8.0, dusk, lens, :calf(59, :close)) == 0)
-      == is_picked
-  }
-}
-
-test "up close, a touch anywhere on the mother keeps the pair, unless it's on another calf's body" {
-  set_time_limit(120s)
-  outline =
-    shapes.close_reindeer.split_text("M0 0").list()[1..].flat_map(part => curve_ends("M0 0{part}"))
-  var beside_another = 0, on_another = 0
-  for followed, pair in herd.pairs {
-    now = (followed * 6 + 3) * minute
-    lens = Camera.close_on(Span.of(pair, now))
-    pose = Pose.of(:grown(pair.mother), now, :close)
-    for part in outline + [Point {}] {
-      at = pose.at + Point.toward(pose.degrees + part.degrees()) * part.length()
-      gaps = herd.pairs.map(other => gap_to(:calf(other), at, now, :close))
-      picked =
-        calf_drawn_at(at, 12.0, now, lens, :calf(followed, :close)) else panic("the pair is let go")
-      expect calf_drawn_at(at, 1e-9, now, lens, :calf(followed, :close)) == picked
-      if gaps.any(gap => gap <= 0.0) {
-        expect gaps[picked] <= 0.0
-        if picked != followed { on_another += 1 }
-      } else {
-        expect picked == followed
-        if gaps.count(gap => gap < min(gaps[followed], 3.0)) > 0 { beside_another += 1 }
-      }
-    }
-  }
-
-  expect beside_another > 20 and on_another > 20
-}
-
-test "up close, a touch just beside the mother counts, and one that's well away lets go" {
-  (pair, now) = (herd.pairs[sleet], 55 * minute)
-  mother = Point.of(pair.mother.spot_at(now))
-  beside = Point.toward(heading(:grown(pair.mother), now) + 90.0)
-  lens = Camera.close_on(Span.of(pair, now))
-  expect calf_drawn_at(mother + beside * 7.0, 4.0, now, lens, :calf(sleet, :close)) == sleet
-  expect calf_drawn_at(mother + beside * 9.0, 4.0, now, lens, :calf(sleet, :close)) is none
-
-  // She's only special while her own calf is followed.
-  expect calf_drawn_at(mother, 4.0, now, lens, :calf(sleet - 1, :close)) is none
 }
 
 // Each calf's shape, place, color and paint.
