@@ -47,7 +47,7 @@ MISTAKES = [
      "stet test site/src/trails.tests --only been",
      ("trails.stet", "(step * stride)", "(step * stride / (if step < 200 { 2 } else { 1 }))")),
     ("a touch misses its calf in a small window",
-     "stet test site/src/trails.tests --only small",
+     "stet test site/src/touch.tests --only small",
      ("hand.stet", "reach / event.width", "reach / max(event.width, 800.0)")),
     ("a family's name stays where its pen's tip was at dawn",
      "stet test site/src/picture.tests",
@@ -141,13 +141,13 @@ MISTAKES = [
      ("layers.stet", "<BoldFamily family={family} now={now}",
       "<BoldFamily family={family} now={if hand.is_holding { 0 } else { now }}")),
     ("picking: a calf nearby comes before a name",
-     "stet test site/src/pen_name.tests --only before",
+     "stet test site/src/touch.tests --only before",
      ("touch.stet", "name.gap < min(calf.gap, mother.gap)", "min(calf.gap, mother.gap) > reach")),
     ("picking: a name can be touched up close, where it isn't written",
-     "stet test site/src/pen_name.tests --only close",
+     "stet test site/src/touch.tests --only places",
      ("touch.stet", "lens, subject.framing())", "lens, :wide)")),
     ("picking: the mother's antlers count as snow",
-     "stet test site/src/touch.tests --only anywhere",
+     "stet test site/src/touch.tests --only 'anywhere on the mother'",
      ("shapes.stet", "rounded_outline(close_reindeer_parts)", "rounded_outline(close_reindeer_parts[..1])")),
     ("reaching: the braid takes a pinch for itself",
      "test/pinch.py",

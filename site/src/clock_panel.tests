@@ -1,6 +1,6 @@
 import test_tabs { open_tab, wait }
 import ./driving { click_at, open_in, set_minutes }
-import ./reading { position, sentence, time_shown }
+import ./reading { name_at, sentence, time_shown }
 
 with test_tabs
 
@@ -71,7 +71,7 @@ test "a click on a name at its pen stops Play, and picks that family" {
   set_minutes(tab, 340)
   tab.click("Play")
   expect tab.is_visible("Pause")
-  click_at(tab, position(tab, "text.heather"))
+  click_at(tab, name_at(tab, :heather))
   wait(1s)
   expect time_shown(tab) == "14:40" and tab.is_visible("Play")
   expect sentence(tab) == "Heather: 0 circling, 77 home."

@@ -4,7 +4,7 @@ import ./driving {
   around, at_pixel, click_at, drag, flick, look_closely_at_sleet, open_in, point_toward,
   set_minutes, stir,
 }
-import ./reading { attribute, calf_numbered, picture, position, position_in_frame, time_shown }
+import ./reading { attribute, calf_numbered, name_at, picture, position_in_frame, time_shown }
 
 with test_tabs
 
@@ -129,7 +129,7 @@ test "from when a second finger lands until all have lifted, nothing is wound, s
     // A finger lands on a calf, a name or bare snow, or on the words beside the picture.
     places: List<(Text, Point)> = [
       (picture, position_in_frame(tab, calf_numbered(rng.below(60)))),
-      (picture, position(tab, "text.heather")),
+      (picture, name_at(tab, :heather)),
       (picture, Point { x: -300.0, y: 400.0 }),
       (css("h1"), Point { x: 20.0, y: 20.0 }),
     ]

@@ -1,5 +1,6 @@
 // Helpers for page tests, which read back what the page shows. To use the page, see driving.tests.
 import test_tabs { BrowserTab, css }
+import ./family { Family }
 import ./point { Point }
 
 pub const picture: Text = css("svg[role=img]")
@@ -41,6 +42,9 @@ pub fn in_frame(tab: BrowserTab, point: Point) -> Point {
 pub fn position_in_frame(tab: BrowserTab, selector: Str) -> Point {
   in_frame(tab, position(tab, selector))
 }
+
+// Where a family's name is written at its pen, in the picture's frame.
+pub fn name_at(tab: BrowserTab, family: Family) -> Point { position(tab, "text.{family.name}") }
 
 // How wide the picture's square is on the ground.
 pub fn meters_across(tab: BrowserTab) -> F64 {

@@ -2,8 +2,7 @@ import test_tabs { BrowserTab, css, open_tab }
 import ./driving { follow_sleet, look_closely_at_sleet, move_mouse, set_minutes, sleet, touch }
 import ./herd
 import ./reading {
-  attribute, calf_numbered, in_frame, is_inside, numbers, picture, points, position,
-  position_in_frame, time_shown,
+  attribute, is_inside, numbers, picture, points, position, position_in_frame, time_shown,
 }
 
 with test_tabs
@@ -22,18 +21,6 @@ test "touching a calf shows its trail without moving the day, and touching bare 
 
   touch(tab, Point { x: 0.0, y: -480.0 })
   expect tab.count(css(".trails")) == 0
-}
-
-test "in a small window or a large one, a touch picks the very calf that's under it" {
-  set_time_limit(180s)
-  tab = open_tab("/")
-  (width, height) = each((360, 700), (1920, 1080))
-  tab.resize(width, height)
-  for i in 0..herd.pairs.size by 3 {
-    set_minutes(tab, 6 * i)
-    touch(tab, position_in_frame(tab, calf_numbered(i)))
-    expect tab.texts(css("h2")) == [herd.pairs[i].calf_name]
-  }
 }
 
 test "a stir that starts on a calf doesn't follow it, and a stir doesn't lose one either" {
@@ -157,60 +144,4 @@ test "up close, paths and rings are thinned by as much as the view is enlarged" 
   })
 
   expect widths[0].is_near(widths[1], 1e-6)
-}
-
-// The point of the frame that's so many units ahead of a calf's middle, and so many to its right.
-fn on_calf(tab: BrowserTab, calf: Str, ahead: F64, aside: F64 = 0.0) -> Point {
-  heading = numbers(attribute(tab, calf, "transform"))[2]
-  offset = Point.toward(heading) * ahead + Point.toward(heading + 90.0) * aside
-  in_frame(tab, position(tab, calf) + offset)
-}
-
-// The calves in the picture whose middles are further than this from any other's.
-fn calves_in_the_clear(tab: BrowserTab, room: F64) -> List<Int> {
-  all = List.filled_by(60, i => position(tab, calf_numbered(i)))
-  List.filled_by(60, i => Int(i)).filter(i => {
-    in_frame(tab, all[i]).length() < 440.0
-      and all.count(other => other.distance_to(all[i]) < room) == 1
-  })
-}
-
-test "up close, a touch anywhere on another calf follows it, and stays close" {
-  set_time_limit(180s)
-  tab = open_tab("/")
-  (width, height, minutes) = each((390, 800, 55), (1920, 1080, 180))
-  tab.resize(width, height)
-  look_closely_at_sleet(tab, minutes: minutes)
-  others = calves_in_the_clear(tab, 11.0).filter(i => i != sleet)
-  for turn, ahead in [0.0, 5.0, -4.5] {
-    look_closely_at_sleet(tab, minutes: minutes)
-    touch(tab, on_calf(tab, calf_numbered(others[turn]), ahead))
-    expect tab.texts(css("h2")) == [herd.pairs[others[turn]].calf_name]
-    expect position(tab, ".trails .calf") == position(tab, calf_numbered(others[turn]))
-    expect tab.is_visible("See it all")
-  }
-}
-
-test "up close, a touch just beside a calf counts, and one that's well away from any lets go" {
-  tab = open_tab("/")
-  look_closely_at_sleet(tab, minutes: 55)
-  lone = calves_in_the_clear(tab, 30.0)[0]
-  touch(tab, on_calf(tab, calf_numbered(lone), 0.0, aside: 10.0))
-  expect tab.texts(css("h2")) == [herd.pairs[lone].calf_name]
-
-  look_closely_at_sleet(tab, minutes: 55)
-  touch(tab, on_calf(tab, calf_numbered(lone), 0.0, aside: 15.0))
-  expect tab.count(css(".trails, .close")) == 0 and time_shown(tab) == "9:55"
-}
-
-test "up close, a touch on the middle of its mother's back stays with Sleet" {
-  set_time_limit(120s)
-  tab = open_tab("/")
-  tab.resize(1440, 900)
-  look_closely_at_sleet(tab, minutes: 55)
-  for minutes in [55, 180, 360] {
-    set_minutes(tab, minutes)
-    touch(tab, position_in_frame(tab, ".trails .mother"))
-    expect tab.texts(css("h2")) == ["Sleet"] and tab.is_visible("See it all")
-  }
 }
