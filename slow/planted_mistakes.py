@@ -154,7 +154,7 @@ MISTAKES = [
      ("braid.css", "touch-action: pinch-zoom", "touch-action: none")),
     ("reaching: the first finger stirs on after a second has landed",
      "stet test site/src/hand.tests --only lands",
-     ("app.stet", "hand.watch_for_pinch(event)", "hand.leave()")),
+     ("grip.stet", "@pinches += 1", "@pinches += 0")),
     ("reaching: a touch goes through a picked family's calf to a paled one",
      "test/touches.py",
      ("touch.stet", "mother.family == picked", "mother.family != picked")),

@@ -3,7 +3,7 @@ import ./calf_panel { CalfPanel }
 import ./clock_panel { ClockPanel }
 import ./day { dawn, dusk, minute }
 import ./following
-import ./hand
+import ./grip
 import ./light { Daylight }
 import ./picture { Picture }
 import ./tally_panel { TallyPanel }
@@ -39,7 +39,7 @@ fn press_key(event: KeyEvent) {
 }
 
 view Page() {
-  <main class="light" on.keydown={press_key(event)} on.pointerdown={hand.watch_for_pinch(event)}>
+  <main class="light" on.keydown={press_key(event)} on.pointerdown={grip.watch_for_pinch(event)}>
     <Daylight sun={winding.sun_now}/>
     <header>
       <h1>"Unstirring the Herd"</h1>

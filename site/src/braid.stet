@@ -1,7 +1,7 @@
 // The whole day of a pair as two strands, which lie as far apart as the animals do.
 import ./day { Tick, dawn, dusk, minute }
+import ./grip { Grip }
 import ./ground { corral_radius }
-import ./hand
 import ./pair { Pair }
 import ./point { units }
 import ./share { fraction }
@@ -16,33 +16,19 @@ const stride = 250
 const tallness = units(2 * corral_radius)
 
 pub view Braid(pair: Pair, now: Tick) {
-  // The pointer that's dragging along the strip. Any others are ignored until it lets go.
-  var holder: Int? = none
+  // It's the view's own, so a drag ends if the braid goes away.
+  var hold = Grip()
   live gap = Span.of(pair, now).length()
-
-  fn press(event: PointerEvent) {
-    if not hand.can_take_hold(event, @holder) { return }
-    @holder = event.id
-    go_to(event)
-  }
-
-  fn drag(event: PointerEvent) {
-    if @holder == event.id and not hand.is_pinching { go_to(event) }
-  }
-
-  fn lift(event: PointerEvent) {
-    if @holder == event.id { @holder = none }
-  }
 
   <div
     class="braid"
     role="img"
     aria-label="How far {pair.calf_name} is from its mother, all day"
-    on.pointerdown={press(event)}
-    on.pointermove={drag(event)}
-    on.pointerup={lift(event)}
-    on.pointercancel={lift(event)}
-    on.lostpointercapture={lift(event)}
+    on.pointerdown={if @hold.press(event) { go_to(event) }}
+    on.pointermove={if @hold.is_held_by(event) { go_to(event) }}
+    on.pointerup={@hold.lift(event)}
+    on.pointercancel={@hold.lift(event)}
+    on.lostpointercapture={@hold.lift(event)}
   >
     <svg>
       for (title, tick) in story.milestones(pair) key title {

@@ -149,3 +149,15 @@ test "a finger drags along the braid until a second one lands, and a right click
   tab.tap(braid)
   expect time_shown(tab) == "12:00"
 }
+
+test "a drag ends if the braid goes away, and doesn't carry over to the next one" {
+  tab = open_tab("/")
+  follow_sleet(tab)
+  tab.point_at(braid, pixels_to(tab, 60.0), 30.0)
+  tab.pointer_down()
+  tab.press("escape")
+  tab.pointer_up()
+  follow_sleet(tab)
+  tab.point_at(braid, pixels_to(tab, 300.0), 30.0)
+  expect time_shown(tab) == "11:30"
+}

@@ -1,50 +1,26 @@
 // What the pointer does to the picture.
-import browser
 import extra/gestures { Flick, Motion, Pointers }
 import ./camera
 import ./following
+import ./grip { Grip }
 import ./point { Point }
 import ./reel { speed_flicked, ticks_stirred }
 import ./touch { Fingertip, Target }
 import ./winding
 
+var hold = Grip()
 var pointers = Pointers()
 var flick = Flick()
 var hovering: Fingertip? = none
 
-// The pointer that holds the herd, until it lets go or a pinch begins. Any others are ignored.
-var holder: Int? = none
-
-// The latest press was by a second finger, so the gesture is the browser's, to zoom with.
-pub var is_pinching = false
-
 pub var has_stirred = false
-pub live is_holding = @holder is not none
+pub live is_holding = @hold.is_held()
 
 pub live hovered: Target = if @hovering is some(tip) { target_under(tip) } else { :snow }
 
-// A press that opens a menu, as Ctrl and a click does on a Mac, may never be reported as lifted.
-pub fn can_take_hold(event: PointerEvent, held_by: Int?) -> Bool {
-  is_free = held_by is none or held_by == event.id
-  is_free and event.button == 0 and not event.ctrl and not joins_a_finger(event)
-}
-
-// A finger is primary only if no other was down as it landed, anywhere on the screen.
-fn joins_a_finger(event: PointerEvent) -> Bool {
-  event.touch and browser.event_of(event.handle)?.as<browser.PointerEvent>()?.is_primary == false
-}
-
-// This hears of every press on the page, since either finger of a pinch may be off the picture.
-pub fn watch_for_pinch(event: PointerEvent) {
-  @is_pinching = joins_a_finger(event)
-  if not @is_pinching { return }
-  @holder = none
-  @pointers = Pointers()
-}
-
 pub fn press(event: PointerEvent) {
-  if not can_take_hold(event, @holder) { return }
-  @holder = event.id
+  if not @hold.press(event) { return }
+  @pointers = Pointers()  // A pinch leaves its first finger there.
   @pointers.press(event)
   @flick = Flick()
   winding.stop()
@@ -52,7 +28,7 @@ pub fn press(event: PointerEvent) {
 
 pub fn move(event: PointerEvent) {
   if not @is_holding and not event.touch { @hovering = fingertip(event) }
-  if @holder != event.id { return }
+  if not @hold.is_held_by(event) { return }
   motion = @pointers.move(event) else return
   @hovering = none
   @has_stirred = true
@@ -61,8 +37,7 @@ pub fn move(event: PointerEvent) {
 }
 
 pub fn lift(event: PointerEvent) {
-  if @holder != event.id { return }
-  @holder = none
+  if not @hold.lift(event) { return }
   if @pointers.lift(event) {
     match target_under(fingertip(event)) {
       :name(family) => following.toggle_family(family)
@@ -75,9 +50,7 @@ pub fn lift(event: PointerEvent) {
 }
 
 pub fn cancel(event: PointerEvent) {
-  if @holder != event.id { return }
-  @holder = none
-  @pointers.cancel(event)
+  if @hold.lift(event) { @pointers.cancel(event) }
 }
 
 pub fn leave() { @hovering = none }
