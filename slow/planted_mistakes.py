@@ -4,6 +4,7 @@
 Run it from the project's top. Given a word, it plants only the mistakes that have it in their titles.
 """
 import os
+import re
 import shlex
 import shutil
 import subprocess
@@ -181,7 +182,7 @@ def passes(command, project):
         return subprocess.run(shlex.split(command), cwd=project, env=variables, capture_output=True)
 
     # Some scripts open the built site.
-    if command.startswith("test/") and "open_page" in (project / command).read_text():
+    if command.startswith("test/") and re.search("open_page|open_screen", (project / command).read_text()):
         run("stet build --dev").check_returncode()
     return run(command).returncode == 0
 

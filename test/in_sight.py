@@ -3,11 +3,10 @@
 import random
 import sys
 
-from support.browser import open_page
-from support.layout import MEASURES
+from support.layout import open_screen
 
-FITTING = MEASURES + """
-setFont(font);
+FITTING = """
+const faults = [];
 const buttons = ["Play", "Wind back", "Another calf", "Look closer", "Let go"].map(button);
 for (const part of [...all(".picture, .time, input, .braid, .distance"), ...buttons]) {
   const {top, bottom} = part.getBoundingClientRect();
@@ -16,7 +15,7 @@ for (const part of [...all(".picture, .time, input, .braid, .distance"), ...butt
 
 const size = one(".picture").getBoundingClientRect().width;
 if (size < Math.min(innerWidth, innerHeight) / 2) faults.push(`the picture is only ${size} px across`);
-return [...faults, ...collisions()].slice(0, 1);
+return [...faults, ...collisions()];
 """
 
 # A layout is tightest just to either side of where it gives way to another.
@@ -30,14 +29,11 @@ windows += [(chance.randrange(600, 1300), chance.randrange(600, 1300)) for _ in 
 # DejaVu Serif is wider than any of the fonts that the page asks for.
 faults = []
 for is_touched in [False, True]:
-    with open_page(600, 600, is_touched=is_touched) as tab:
-        tab.run("setMinutes(150); button('Follow a calf').click()")
-        for width, height in windows:
-            tab.resize(width, height)
+    with open_screen(is_touched) as screen:
+        screen.tab.run("setMinutes(150); button('Follow a calf').click()")
+        for window in windows:
             for font in ["", "DejaVu Serif"]:
-                for fault in tab.run(f"const font = {font!r};{FITTING}"):
-                    screen = "a touch screen" if is_touched else "a mouse"
-                    faults.append(f"At {width}x{height} with {screen} and {font or 'its own font'}, {fault}.")
+                faults += screen.check(window, font, FITTING)
 
 if faults:
     sys.exit("\n".join(faults))

@@ -88,18 +88,15 @@ function somewhere(hard) {
   return new DOMPoint(at.x + stray * (2 * chance() - 1), at.y + stray * (2 * chance() - 1));
 }
 
-const settled = () => scheduler.yield();
 const outcome = () => one(".trails .calf")?.getAttribute("transform")
   ?? one("[aria-pressed=true]")?.innerText ?? "nothing";
 
-// Painting every step would take most of the time.
-one("main").style.opacity = 0;
-
+stopPainting();
 const reports = [];
 for (let turn = 0; turn < 400; turn++) {
   const watching = ["herd", "family", "calf", "close"][turn % 4];
   if (turn % 16 == 0) setMinutes(Math.floor(chance() * 361));
-  one("main").dispatchEvent(new KeyboardEvent("keydown", {key: "Escape", bubbles: true}));
+  pressEscape();
   await settled();
   if (watching == "calf" || watching == "close") button("Follow a calf").click();
   await settled();

@@ -21,6 +21,13 @@ const setMinutes = minutes => {
   one("input").value = minutes;
   one("input").dispatchEvent(new Event("input", {bubbles: true}));
 };
+const pressEscape = () =>
+  one("main").dispatchEvent(new KeyboardEvent("keydown", {key: "Escape", bubbles: true}));
+
+// A script that looks at no pixels would otherwise spend most of its time on painting each step.
+// It then waits for the page to be settled, where others wait for it to be drawn.
+const stopPainting = () => { one("main").style.opacity = 0; };
+const settled = () => scheduler.yield();
 """
 
 

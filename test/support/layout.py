@@ -1,17 +1,10 @@
-"""Reads where the controls and the words are laid out."""
+"""Reads where the controls and the words are laid out, in any window and font."""
+import contextlib
+import json
+
+from support.browser import open_page
 
 MEASURES = """
-// Nothing here looks at pixels, and painting every step would take most of the time.
-one("main").style.opacity = 0;
-const settled = () => scheduler.yield();
-const setFont = family => document.documentElement.style.setProperty("--font-sans", family);
-const press = async label => { button(label).click(); await settled(); };
-const goTo = async minutes => { setMinutes(minutes); await settled(); };
-const escape = async () => {
-  one("main").dispatchEvent(new KeyboardEvent("keydown", {key: "Escape", bubbles: true}));
-  await settled();
-};
-
 // Each control is known by its place in the markup, since some change their labels.
 function places() {
   const found = {"the page's end": String(document.documentElement.scrollHeight)};
@@ -57,13 +50,56 @@ function collisions() {
   });
   return found;
 }
+"""
 
-// Notes any control that isn't where it was first seen.
-const first = {}, faults = [];
-function look(when) {
+# This takes each step, and stops at the first control that isn't where it was first seen.
+USING = """
+const first = {};
+for (const step of steps) {
+  if (typeof step == "number") setMinutes(step);
+  else if (step == "Escape") pressEscape();
+  else all("button").find(found => found.innerText.startsWith(step)).click();
+  await settled();
+
+  const faults = minds_crowding ? collisions() : [];
   for (const [control, place] of Object.entries(places())) {
     first[control] ??= place;
-    if (place != first[control]) faults.push(`${control} moves from ${first[control]} to ${place} ${when}`);
+    if (place != first[control]) faults.push(`${control} moves from ${first[control]} to ${place}`);
   }
+
+  const calf = one("h2")?.innerText ?? "no calf";
+  if (faults.length) return [`${faults[0]} after the step ${step}, with ${calf} at ${one(".time").innerText}`];
 }
+return [];
 """
+
+
+class Screen:
+    """The page on one kind of screen, with one size of text."""
+
+    def __init__(self, tab, is_touched, font_size):
+        self.tab = tab
+        self.description = f"{'a touch screen' if is_touched else 'a mouse'} and {font_size} px"
+
+    def check(self, window, font, script, **values):
+        """Runs a script that returns faults, and gives the first. The font "" is the page's own."""
+        self.tab.resize(*window)
+        names = "".join(f"const {name} = {json.dumps(value)};" for name, value in values.items())
+        faults = self.tab.run(f"""
+            document.documentElement.style.setProperty("--font-sans", {json.dumps(font)});
+            {names}{MEASURES}{script}
+        """)
+        where = "At {}x{}".format(*window) + f" with {self.description} {font or 'text'}"
+        return [f"{where}, {fault}." for fault in faults[:1]]
+
+    def use(self, window, font, steps, minds_crowding=False):
+        """Gives the first fault that some steps bring out. Each is a minute of the day to go to, the
+        start of a button's label, or "Escape"."""
+        return self.check(window, font, USING, steps=steps, minds_crowding=minds_crowding)
+
+
+@contextlib.contextmanager
+def open_screen(is_touched=False, font_size=16):
+    with open_page(390, 800, is_touched=is_touched, font_size=font_size) as tab:
+        tab.run("stopPainting()")
+        yield Screen(tab, is_touched, font_size)
