@@ -3,8 +3,7 @@
 import sys
 
 from support.browser import open_page
-from support.pictures import Picture
-from support.ways import NOISE
+from support.pictures import NOISE, Picture, levels_apart
 
 FAMILIES = ["Cloudberry", "Lingon", "Heather", "Tarn", "Juniper"]
 
@@ -75,7 +74,7 @@ def check_darkening(tab):
             tab.call("Emulation.setAutoDarkModeOverride", enabled=is_darkened)
             tab.screenshot("dark", clip={"x": 0, "y": 0, "width": 1440, "height": 900, "scale": 0.25})
             looks.append(b"".join(Picture("dark").rows))
-        if any(sum(abs(a - b) for a, b in zip(looks[0], look)) > NOISE for look in looks[1:]):
+        if any(levels_apart(looks[0], look) > NOISE for look in looks[1:]):
             yield f"After a click on {label}, the page is darkened."
 
 

@@ -3,9 +3,8 @@
 import math
 import sys
 
-from support.pictures import Picture, evaluate
+from support.pictures import NOISE, Picture, evaluate, levels_apart, pixels_within
 from support.pigments import is_tinted
-from support.ways import NOISE, pixels_within
 
 SNOW = (245, 245, 247)
 
@@ -36,7 +35,7 @@ for (picked, _), answer in zip(SHOTS, evaluate("site/src/portraits.tests", lines
 
 # At 9:40, Chromium shades the crowd's edges in either of two ways, even if nothing is ever picked.
 first, last = (pixels_within(f"tarn-{state}", edges) for state in ["before", "after"])
-if sum(abs(a - b) for a, b in zip(first, last)) > NOISE:
+if levels_apart(first, last) > NOISE:
     faults.append("tarn-before.png and tarn-after.png differ.")
 
 assert len(kinds_seen) == 4, f"the animals in these pictures are only {kinds_seen}"

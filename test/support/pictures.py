@@ -6,6 +6,10 @@ import sys
 import zlib
 from pathlib import Path
 
+# Given the same steps twice, Chromium shades a few pixels differently, by some tens of levels in
+# all. One calf in another color would come to thousands.
+NOISE = 1_000
+
 
 def evaluate(module, lines):
     """Runs lines of Stet against a module, and returns the text that each one gives."""
@@ -44,6 +48,20 @@ class Picture:
 
     def color_at(self, x, y):
         return tuple(self.rows[int(y)][3 * int(x) : 3 * int(x) + 3])
+
+
+def pixels_within(name, edges):
+    """The bytes in some boxes of a screenshot. Each is "LEFT TOP RIGHT BOTTOM", with ";" between."""
+    picture, rows = Picture(name), []
+    for box in edges.split(";"):
+        left, top, right, bottom = (round(float(edge)) for edge in box.split())
+        rows += [row[3 * left : 3 * right] for row in picture.rows[top:bottom]]
+    assert len(set(rows)) > len(rows) / 2, f"{name}.png is blank"
+    return b"".join(rows)
+
+
+def levels_apart(pixels, others):
+    return sum(abs(a - b) for a, b in zip(pixels, others))
 
 
 def nearest_neighbor(left, up, corner):
