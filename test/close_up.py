@@ -7,12 +7,13 @@ from support.pictures import Picture, evaluate
 
 
 class CloseUp:
+    """A screenshot, and the places in it that portraits.tests names."""
+
     def __init__(self, calf, minutes, answer):
         self.picture = Picture(f"close-{calf}-{minutes}")
-        self.left, self.wide_unit, *rest = map(float, answer.split())
-        (self.calf, self.beside_calf, self.her_back, self.her_breath, self.mother, self.her_ring,
-         self.on_path, self.earlier_on_path, self.her_strand, self.its_strand,
-         ) = map(complex, rest[::2], rest[1::2])
+        told = {name: [*map(float, figures)] for name, *figures in map(str.split, answer.split(";"))}
+        [self.left], [self.wide_unit] = told.pop("frame_left"), told.pop("wide_unit")
+        self.at = {name: complex(x, y) for name, (x, y) in told.items()}
 
     def color(self, at):
         return self.picture.color_at(at.real, at.imag)
@@ -33,16 +34,17 @@ class CloseUp:
 
 
 # Sleet is on its lap at noon. Ladle, already painted, passes right over its mother at 10:35.
-SHOTS = [(41, 180), (3, 95), (41, 95)]
-answers = evaluate("site/src/portraits.tests", [f"photograph_closely{shot}" for shot in SHOTS])
+SHOTS = [("Sleet", 180), ("Ladle", 95), ("Sleet", 95)]
+lines = [f'photograph_closely("{calf}", {minutes})' for calf, minutes in SHOTS]
+answers = evaluate("site/src/portraits.tests", lines)
 sleet, ladle, sleet_lost = (CloseUp(*shot, answer) for shot, answer in zip(SHOTS, answers))
 
 # In the wide view, the calf's latest stretch is 2.47 units wide, and a ring is 1.
-path = sleet.line_width(sleet.on_path, (sleet.on_path - sleet.earlier_on_path) * 1j)
-ring = sleet.line_width(sleet.her_ring, sleet.her_ring - sleet.mother)
+path = sleet.line_width(sleet.at["on_path"], (sleet.at["on_path"] - sleet.at["earlier_on_path"]) * 1j)
+ring = sleet.line_width(sleet.at["her_ring"], sleet.at["her_ring"] - sleet.at["mother"])
 
 # From the middle of the calf outward, there's its body, its dark outline and then its light rim.
-outward = ladle.brightness_along(ladle.calf, ladle.beside_calf)
+outward = ladle.brightness_along(ladle.at["calf"], ladle.at["beside_calf"])
 
 
 def warmth(shot, at):
@@ -54,11 +56,11 @@ def warmth(shot, at):
 CHECKS = [
     (abs(path - 2.47 * sleet.wide_unit) < 1, f"Sleet's path is {path} pixels wide."),
     (abs(ring - sleet.wide_unit) < 1, f"Its mother's ring is {ring} pixels wide."),
-    (min(sleet.color(sleet.her_breath)) > 225, "Her breath doesn't show."),
+    (min(sleet.color(sleet.at["her_breath"])) > 225, "Her breath doesn't show."),
     (max(outward) - min(outward) > 120, "Ladle can't be told from its mother."),
-    (warmth(ladle, ladle.her_back) < -90, "Ladle's mother is hidden."),
-    (warmth(sleet, sleet.her_strand) > 150, "In the braid, its mother's strand isn't Cloudberry."),
-    (warmth(sleet, sleet.its_strand) < 0 and max(sleet.color(sleet.its_strand)) < 170,
+    (warmth(ladle, ladle.at["her_back"]) < -90, "Ladle's mother is hidden."),
+    (warmth(sleet, sleet.at["her_strand"]) > 150, "In the braid, its mother's strand isn't Cloudberry."),
+    (warmth(sleet, sleet.at["its_strand"]) < 0 and max(sleet.color(sleet.at["its_strand"])) < 170,
      "In the braid, Sleet's strand isn't plain ink at 9:55."),
     (ladle.left_margin() == sleet_lost.left_margin(), "The ground shows behind the words."),
 ]

@@ -2,7 +2,7 @@
 import test_tabs { BoundingBox, css, open_tab, wait }
 import ./camera
 import ./day { minute }
-import ./driving { set_minutes }
+import ./driving { place_of, set_minutes }
 import ./family { Family }
 import ./herd
 import ./point { Point }
@@ -48,9 +48,10 @@ fn photograph(minutes: Int) -> Text {
   in_view.join(";")
 }
 
-// Saves close-CALF-MINUTES.png, up close on that calf, for test/close_up.py. It returns the frame's
-// left edge, how wide a unit of the wide view is, and the pixels of some things to look for.
-fn photograph_closely(calf: Int, minutes: Int) -> Text {
+// Saves close-NAME-MINUTES.png, up close on that calf, for test/close_up.py. It returns some named
+// things to look for, each with its figures in pixels, as in "wide_unit 0.8;calf 823.6 505.0".
+fn photograph_closely(name: Str, minutes: Int) -> Text {
+  calf = place_of(name)
   tab = open_tab("/")
   tab.resize(1100, 640, pixel_ratio: pixel_ratio)
   set_minutes(tab, 0)
@@ -59,33 +60,38 @@ fn photograph_closely(calf: Int, minutes: Int) -> Text {
   set_minutes(tab, minutes)
   tab.click("Look closer")
   wait(1s)
-  tab.screenshot("close-{calf}-{minutes}")
+  tab.screenshot("close-{name}-{minutes}")
 
   (pair, now, frame) = (herd.pairs[calf], minutes * minute, tab.bounding_box(picture))
   here = Point.of(pair.calf_spot_at(now))
   beside = Point.toward(heading(:calf(pair), now) + 90.0)
   mother = Point.of(pair.mother.spot_at(now))
   her_nose = Point.toward(heading(:grown(pair.mother), now))
-  spots = [
-    here,
-    here + beside * 2.6,
-    mother - her_nose * 6.5,
-    mother + her_nose * 23.0,
-    mother,
-    mother + Point.toward((mother - here).degrees()) * 17.0,
-  ] + [2_000, 2_100].map(ago => Point.of(pair.calf_spot_at(now - ago)))
+  on_ground: List<(Text, Point)> = [
+    ("calf", here),
+    ("beside_calf", here + beside * 2.6),
+    ("mother", mother),
+    ("her_back", mother - her_nose * 6.5),
+    ("her_breath", mother + her_nose * 23.0),
+    ("her_ring", mother + Point.toward((mother - here).degrees()) * 17.0),
+    ("on_path", Point.of(pair.calf_spot_at(now - 2_000))),
+    ("earlier_on_path", Point.of(pair.calf_spot_at(now - 2_100))),
+  ]
+
+  var pixels = on_ground.map(((what, spot)) => (what, pixel(in_frame(tab, spot), frame)))
 
   // The strip is 42 m tall, and the pair is at its widest near 9:55.
   strip = tab.bounding_box(css(".braid > svg"))
   gap = Span.of(pair, 55 * minute).length() / 420.0
-  strands = [0.5 - gap / 2.0, 0.5 + gap / 2.0].map(down => {
-    Point { x: strip.x + strip.width * 55.0 / 360.0, y: strip.y + strip.height * down }
-      * pixel_ratio
-  })
+  for (what, down) in [("her_strand", 0.5 - gap / 2.0), ("its_strand", 0.5 + gap / 2.0)] {
+    at = Point { x: strip.x + strip.width * 55.0 / 360.0, y: strip.y + strip.height * down }
+    pixels.push((what, at * pixel_ratio))
+  }
 
+  // This is how wide a unit of the wide view is.
   wide_unit = camera.zoom_at(now) * frame.width / (2.0 * camera.reach) * pixel_ratio
-  pixels = spots.map(spot => pixel(in_frame(tab, spot), frame)) + strands
-  "{frame.x * pixel_ratio} {wide_unit} {pixels.map(at => at.coordinates()).join(" ")}"
+  places = pixels.map(((what, at)) => "{what} {at.coordinates()}")
+  "frame_left {frame.x * pixel_ratio};wide_unit {wide_unit};{places.join(";")}"
 }
 
 // Saves FAMILY-before.png, FAMILY-picked.png and FAMILY-after.png, for test/picked.py. It returns
