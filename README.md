@@ -1,231 +1,224 @@
 # Unstirring the Herd
 
-A day of reindeer sorting, seen from high above, that you can wind forward and back. At nine, 450
-reindeer circle as one gray whirl. By three they've parted into five families' pens, like the petals
-of a flower. The families are invented, and their colors stand in for earmarks.
+This page shows a day of reindeer sorting from high above, and lets you wind it forward and back. At
+9:00, 450 reindeer circle in a corral as one gray whirl. By 15:00 they've parted into five families'
+pens, like the petals of a flower. The families are invented, and their colors stand in for earmarks.
 
-- **Drag around the corral** to stir the herd. Clockwise winds the day forward, and a flick spins it.
-  The part of a drag that crosses the very middle counts for nothing, and a flick that's aimed through
-  it doesn't spin.
-- **Touch a calf** to see its path and its mother's. Touch bare snow, or press Escape, to let go.
-- **Their braid** shows how far apart the two are, all day. Press it or drag along it to go to a minute.
-- **Look closer** brings the view down to the pair, and **See it all** goes back.
-- **Touch a family's name,** in the count or at its pen, to pick its animals out of the gray.
-- **Pinch** to zoom the page, on the picture as on the words.
-- The slider, the buttons and the keys ←, →, Home and End also move through the day.
+## Run it
 
-It's HTML and SVG, written in Stet. Stet's pages are experimental, and this one has only been tried
-in Chromium.
+The page is HTML and SVG, written in Stet. Stet's pages are experimental, and this one has only been
+tried in Chromium. With Stet and Node 22.15 or later, run this in the project's folder:
 
-    stet run --watch    # serves the page, with Node 22.15 or later
-    stet test --scripts # the scripts in test/ need Python 3 and Chromium
-    stet prove
+    stet run --watch
 
-## The rules that it keeps
+1. Open http://127.0.0.1:8080. The herd turns for a few seconds, and comes to rest at about 9:06.
+   An arrow over it, the opening hint, shows which way to drag.
+2. Press on the herd, drag one full circle clockwise around the corral, pause, and let go.
+3. The clock now reads about 9:42, and says "One by one, the colors find their gates." The first
+   few amber animals are in the pen at the upper right, which is the Cloudberry family's.
+
+## Use it
+
+- **Stir** by dragging around the corral. Clockwise winds the day forward, and a flick spins it. The
+  slider, Play, Wind back and the keys ←, →, Home and End also move through the day.
+- **Follow a calf** by touching it, to see its path and its mother's. Its story appears too, with a
+  button for each of its three milestones.
+- **The braid** is a strip in that story, whose two strands show how far apart the pair is all day.
+  Press it or drag along it to go to a minute.
+- **Look closer** goes from the wide view of the whole herd to a close view of the pair, and **See
+  it all** goes back.
+- **Pick a family** out of the gray by touching its name, at its pen or in the count, which lists
+  how many animals are in each enclosure.
+- **Let go** of a calf or a family by touching bare snow or pressing Escape.
+
+## What is proved, and what is only tested
 
 Nothing is simulated. An animal's place is a formula of the time, which is counted in ticks, a
-thousand to each minute on the clock. The proofs cover every animal at every tick. They treat an
-animal as a point, so dabs overlap one another, and the faint wash behind one may brush over a fence.
+thousand to a minute. The proofs are about those formulas, for every animal at every tick. They show
+that the counts add up, that animals pass only through gates, and that a calf takes its color only
+after its lap and ends in its mother's pen. **A rule below is proved only where it says so, and is
+otherwise only tested.**
 
-**Every proof stops short of the drawing.** What the page shows is only tested. At each half hour, a
-test finds all 450 animals drawn where the formulas put them, with the right family and amount of
-paint.
+Every proof stops short of the drawing, and treats an animal as a point. So what the page shows is
+only tested, even for a proved rule, and so are the gestures and the layout. The tests read back the
+shapes, words and pixels at chosen times and in chosen windows, and phones are only emulated. It isn't
+proved that the page never stops with an error.
 
-The words, the gestures and the layout are only tested too, except where a rule below says
-"Proved". Nor is it proved that the page never stops with an error.
+    stet prove
+    stet test --scripts         # The scripts need Python 3 and Chromium.
+    slow/planted_mistakes.py    # This plants mistakes in a copy, and fails if one goes uncaught.
+
+## The rules
+
+### Everything is drawn where its formula puts it
+
+- Each animal has its own family's color and the right amount of paint. Animals may overlap, and the
+  faint wash behind one may brush over a fence.
 
 ### Any moment looks the same from either direction
 
-- A moment is one tick. The clock shows only minutes, so two moments that both read 11:34 can differ.
-- **Proved:** the time, the count and the sun depend on the tick alone, however the day is moving.
-  The page's code never asks for the real time, or for chance that could differ between visits.
-- **Only tested:** that the picture is the same. Moments are caught during a stir and a flick each way,
-  Play and Wind back, and compared with a new page at rest. That's done for the whole herd, a followed
-  calf, the close view and a picked family, and some of them are compared by their pixels.
-- The opening hint, the buttons, how close the view is, which family is picked, and the marks on a calf
-  that you point at or follow depend on you as well.
+- A moment is one tick. The clock shows only minutes, so two moments that both read 11:34 can differ,
+  and it may show a milestone's minute before that milestone is reached.
+- The time, the count and the sun depend on the tick alone, however the day is moving. The page's code
+  never asks for the real time, or for chance that could differ between visits (both proved).
+- A moment's picture is the same in motion as at rest. Only the opening hint, the buttons, the view,
+  the picked family and the marks on a calf that you point at or follow depend on you as well.
+- Everyone sees the same herd and the same day, and nothing is saved.
 
 ### Winding goes where you send it
 
-- **Proved:** a stroke counts for just as much when it's retraced. When the day is running toward a
-  moment, as it is for Play or Wind back, it never overshoots, or comes to rest anywhere else by itself.
-- **Only tested:** how far your drag winds the day, and that each button aims for the right moment and
-  gets there.
+- A circle of the pointer is 36 minutes, which is about one lap of the herd. The day stops at its ends.
+- A stroke counts for just as much when it's retraced (proved).
+- The part of a drag that crosses the very middle counts for nothing, and a flick that's aimed through
+  it doesn't spin.
+- When the day is running toward a moment, it never overshoots, or comes to rest anywhere else by
+  itself (proved). Each button aims for the right moment, and gets there.
+- Any touch on the picture stops Play, even on a pen's name. Picking a family in the count doesn't,
+  and neither does holding the slider.
+- If your device asks for less motion, nothing moves by itself until you press Play.
 
 ### No gesture leaves you unable to get back to the controls
 
-- One finger stirs, and two zoom the page, on the picture and the braid as on the words.
-- From when a second finger lands, anywhere, until all have lifted, the picture and the braid don't
-  wind, spin, pick or let go of anything.
+- Two fingers zoom the page, on the picture and the braid as on the words. From when a second finger
+  lands, anywhere, until all have lifted, neither of them winds, spins, picks or lets go of anything.
 - A pinch that starts on the slider moves the slider, but that's too thin ever to fill the screen.
-- **Only tested,** on an emulated phone: six parts of the page are zoomed in on and out of, and drawn
-  gestures of two and three fingers leave the day as it was.
 
 ### The corral and the pens add up to the whole herd
 
-- **Proved:** the six counts add up to 450, each is the number standing inside that fence, and no two
-  enclosures overlap.
-- **Only tested:** that the figures on the page match the animals drawn inside each drawn fence.
+- The six counts add up to 450, each is the number standing inside that fence, and no two enclosures
+  overlap (proved).
 
 ### Animals pass only through gates
 
-- **Proved:** an animal is always in the corral or in its own family's pen. It goes from one to the
-  other only through that family's gateway. It never jumps: in a tick it moves at most 5 cm toward or
-  away from the corral's middle, and an eighth of a degree around it.
-- **Only tested:** that the fences in those proofs are the ones that are drawn. At every minute, each
-  grown animal is seen within the drawn fences, and it crosses once, between its own gateposts. Each
-  calf is watched for the four minutes around its crossing. At every minute, a grown animal's whole
-  outline is within the fences too.
+- An animal is always in the corral or in its own family's pen, and goes from one to the other only
+  through that family's gateway (proved).
+- It never jumps. In a tick it moves at most 5 cm toward or away from the corral's middle, and an
+  eighth of a degree around it (proved).
+- A grown animal's whole outline stays within the drawn fences.
 
 ### Every calf ends in its mother's pen
 
-- **Proved:** both are in the corral at dawn and in her family's pen at dusk, and they leave on the
-  same tick. Each of the 60 calves has a mother of its own in the herd.
-- **Proved:** once they've met, a calf in the corral stays beside its mother: at most a meter to her
-  side, and a meter ahead or behind.
-- **Only tested:** that they stay within two meters in their pen. There the proof allows several.
+- Each of the 60 calves has a mother of its own in the herd. Both are in the corral at dawn and in her
+  family's pen at dusk, and they leave on the same tick (all proved).
+- Once they've met, a calf in the corral stays at most a meter to her side, and a meter ahead or
+  behind (proved). In their pen they stay within two meters, though the proof allows several.
 
 ### A calf takes on color only after a lap beside its mother
 
-- **Proved:** a calf with any color has already run a full lap, beside its mother all the way. It's
-  unpainted at dawn, never loses color as the day goes on, and is fully painted by the time it leaves
-  the corral.
-- **Proved:** the words say that every calf has its color once all are fully painted, and never before.
-- **Only tested:** how the calves look. Each is drawn bare in the last minute of its lap, and tinted
-  in the next. One from each family is watched all the way around, beside one drawn animal. The
-  calves' colors are read from screenshots at four times of day, and their mothers' at dusk.
+- A calf with any color has already run a full lap, beside its mother all the way. It's unpainted at
+  dawn, never loses color as the day goes on, and is fully painted when it leaves (all proved).
+- The words say that every calf has its color once all are fully painted, and never before (proved).
 
-### Touching a calf shows the pair's paths
+### Following a calf shows the pair's paths
 
-- **Only tested:** both paths of all 60 pairs are read back, point by point, at three times of day.
+- In the wide view, a path is faint where it's yet to be run, and stops at the pen's wall until that
+  has spread. Up close, it's just the last 20 minutes.
 
-### A touch acts on the animal that's drawn under it
+### A touch acts on what's drawn under it
 
-- One rule serves both views. A calf under the touch comes first: the followed one, or else the
-  uppermost. Next, the followed calf's mother keeps the pair. Failing that, the nearest within 20 pixels
-  counts, with that mother standing for her calf. Any other grown animal counts as bare snow.
-- It goes by each shape as it's drawn, up to the middle of the line around it. A ring is no part of an
-  animal. A picked family's calves are drawn over the others, and so are uppermost.
-- A touch on a pen's name comes before all that. So does one within 20 pixels of the name, unless a
-  calf or the followed calf's mother is nearer.
-- So a touch on a calf that overlaps no other, and no pen's name, follows that calf.
-- **Only tested:** some 700 touches on and around the animals, in a phone's window and a large one, are
-  compared with what the browser says is under them. At every minute, no calf reaches a name.
+One rule serves both views, and the first of these that applies decides.
+
+1. A touch on a pen's name picks that family. So does one within 20 pixels of it, unless a calf or the
+   followed calf's mother is nearer. No calf ever reaches a name.
+2. A touch on a calf follows it. Where calves overlap, the uppermost counts, and the followed one or a
+   picked family's are drawn over the others.
+3. A touch on the followed calf's mother keeps the pair.
+4. The nearest calf within 20 pixels counts, with that mother standing for her calf.
+5. Anything else in the picture is bare snow, including the other grown animals.
+
+The rule goes by each shape as it's drawn, up to the middle of the line around it, and a ring is no
+part of an animal. A drag stirs wherever it starts, even on a name. The picture is a square, and the
+snow outside it takes no touch.
 
 ### The braid and the words agree with where the two are drawn
 
-- The gap between the strands is in proportion to the distance on the ground, on one scale for all
-  pairs, from 9:00 to 15:00. The calf's strand takes the family's color only as the calf does.
+- The braid runs from 9:00 to 15:00, and its gap is the pair's distance, on one scale for all pairs.
+  So its strands never cross. It's as tall as the corral is wide.
+- The calf's strand takes the family's color only as the calf does.
 - The distance is given to the nearest meter, halves up, or as "Side by side" under 1.5 m. Before they
-  meet, a calf that's under 3 m from its mother is "So close", and otherwise "Lost in the whirl".
-- **Proved:** given the distance in millimeters, the words follow those two rules.
-- **Only tested:** measuring that distance, and all of the braid. For each of the 60 pairs, the gap and
-  the words are compared with the two drawn animals at four times of day. The marks, and when the
-  strand takes its color, are read back for one calf.
+  meet, a calf that's under 3 m from its mother is "So close", and otherwise "Lost in the whirl". (Both
+  are proved, given the distance in millimeters. Measuring it is only tested.)
 
 ### Up close, the pair is always in the picture
 
-- The square is centered midway between the two, is as wide as their distance plus 16 m, and never
-  turns. Both stand at least 7 m inside its edges, and it never jumps as the day is wound.
-- Each path is its last 20 minutes. Paths and rings are as thin as in the wide view, and neither animal
-  nor its ring hides the other. Nothing on the ground passes behind the page's words.
+- The close view shows a patch of ground that's centered midway between the two, and is as wide as
+  their distance plus 16 m. Both are at least 7 m inside its edges. (All of that is proved, given where
+  the two stand, anywhere within 100 m of the corral's middle.)
+- They're 7 m inside even its torn edge. The patch never turns, and in a tick it moves, grows or
+  shrinks by under 10 cm.
+- Paths and rings are as thin as in the wide view, and neither animal nor its ring hides the other.
+  Nothing on the ground passes behind the page's words.
 - Going on to another calf stays close. Letting go in any way returns to the wide view.
-- **Proved:** given where the two stand, anywhere within 100 m of the corral's middle, the square is
-  centered between them, has that width, and holds both at least 7 m inside its edges.
-- **Only tested,** but at every tick for all 60 pairs: that they stand 7 m inside even the picture's
-  torn edge, and that in a tick the square moves, grows or shrinks by under 10 cm.
-- **Only tested:** the rest. Every pair is found drawn about the middle at three times of day. The
-  width of a path and a ring, the breath, a calf that's right over its mother, and the clear margin
-  behind the title are read from screenshots. Each of the 60 mothers is touched all around her outline,
-  at one time of day.
 
 ### Just the picked family stands out, and the sentence agrees
 
 - All of its animals stand out, each where it would be drawn anyway. The rest are paled, but can be
-  seen. The sentence by the time says how many of the family are circling, and how many are home.
-- A calf that has no color yet stands out by a dark outline, and stays white until it has run its lap.
-- The family stays picked as the day is wound. Picking doesn't change the time, and picking in the
-  count doesn't stop Play. The names there work by keyboard, and show which one is picked.
-- A touch on a pen's name comes before a calf nearby, and a drag that starts there stirs.
-- Another name changes the family. The same name, bare snow or Escape ends the picking, and the
-  picture is then as it was.
-- Picking a family lets go of any calf, and following any calf ends the picking.
-- **Proved:** at every tick, the sentence gives the number of that family standing in the corral and
-  the number standing in its pen, and those add up to the whole family.
-- **Only tested:** the rest, and that the page shows that sentence. For each family at seven times of
-  day, the bold animals are compared with the ordinary ones and with the sentence. For two families,
-  the bold colors, the calves' outlines and the paling are read from screenshots.
+  seen. A calf that has no color yet stays white, and stands out by a dark outline.
+- The sentence by the time gives how many of the family stand in the corral and how many in its pen,
+  and those add up to the whole family (proved).
+- Picking doesn't change the time, and the family stays picked as the day is wound. Another name
+  changes the family, and the same name lets go of it. The picture is then as it was.
+- Picking a family lets go of any calf, and following any calf ends the picking. Either one hides the
+  opening hint.
+- In the count, a name's whole row can be touched. The names there work by keyboard, and show which
+  one is picked.
 
 ### The picture and its controls are in sight together
 
 - At the usual text size, the whole picture, the time, the slider, Play, the braid, the distance,
   Another calf, Look closer and Let go fit in every window that's at least 600 px each way. The picture
   is at least half the window's shorter side. They also fit at 390x800 and 844x390.
-- The count and a calf's milestones may need scrolling. With larger text, so may anything.
-- **Only tested,** with a mouse and with a touch screen: in those two windows, and in 168 larger ones
-  with the page's own font and a wider one.
+- The count and a calf's milestones may need scrolling. With larger text, so may anything, and a window
+  gets the layout of a smaller one.
+- A wide window has the words in its corners. In an upright or squarish one under 1000 px wide, the
+  controls are below the picture. In one that's under 600 px high and at least 640 wide, they're beside
+  it, and the count is below it.
+- On an upright phone, the count is below the braid and beside the rest of a calf's story. Under 360 px
+  wide, it's below the story's room.
 
 ### No control moves as the page is used
 
-- That holds in any font, with the browser's font size at up to 24 px. Words that change keep the room
+- This holds in any font, with the browser's font size at up to 24 px. Words that change keep the room
   of their longest sentence, and a calf's story keeps its room while no calf is followed. So the page's
   length doesn't change either, and no scroll bar comes or goes.
-- With larger text, a window gets the layout of a smaller one.
-- **Only tested:** in 72 windows, with four fonts at three sizes, and at every minute in seven more.
 
 ### The families' names can be read, whatever the browser's colors
 
 - The page stays light in dark mode, and under the browser's automatic darkening.
 - In a high-contrast theme, the names take the theme's colors, and the picked one's row is ringed.
-- **Only tested,** by screenshots with those settings emulated.
 
-To see that the checks still bite, run slow/planted_mistakes.py. It plants mistakes in a copy of the
-project, one at a time, and fails if any goes uncaught.
+## Choices in the painting
 
-## Limits
-
-- Snow outside the picture's square takes no touch.
-- A milestone can fall partway through its minute, so the clock may show that minute before it's reached.
-- Holding the slider doesn't stop Play.
-
-## Choices that the brief left open
-
-- A circle of the pointer is 36 minutes, which is about one lap of the herd. The day stops at its ends.
-- Everyone sees the same herd and the same day. Nothing is saved.
 - The view rises as the pens spread. South is at the top, so the sun crosses from left to right.
-- The gray is partly the five colors overlapping, and partly a gray glaze that thins as the corral
-  empties.
+- The gray is partly the five colors overlapping, and partly a glaze that thins as the corral empties.
 - A family's tracks in the snow deepen as its pen fills, so some show faintly before they've been run.
-- A pair's path is faint where it's yet to be run, and stops at the pen's wall until that has spread.
-- The braid is as tall as the corral is wide. Its strands never cross, since the gap is the distance.
-- Up close, the sun's disc, the pens' names and the tracks in the snow are left out. Washes are blots
-  that stay where they're laid, and the pair and one grown animal in nine are seen to breathe.
-- Like any touch on the picture, one on a pen's name stops Play. In the count, a name's whole row can
-  be touched.
-- The opening hint is hidden while a family is picked, as it is while a calf is followed.
-- In an upright or squarish window under 1000 pixels wide, the controls are below the picture.
-- On an upright phone, the count is below the braid and beside the rest of a calf's story. Under 360
-  pixels wide, it's below the story's room.
-- In a window that's under 600 pixels high and at least 640 wide, the count is below the picture.
-- If your device asks for less motion, nothing moves by itself until you press Play.
+- Up close, the sun's disc, the pens' names and those tracks are left out. Washes are blots that stay
+  where they're laid, and the pair and one grown animal in nine are seen to breathe.
 
 ## The code
 
-It's in site/src, with the longer proofs in site/src/proofs. The scripts in test/ look at screenshots,
-since a page test can't see pixels. Those that need a zoomed page, larger text, a scroll bar or a
-high-contrast theme drive Chromium themselves, through test/support/browser.py.
+The modules are in site/src, each with any styles and tests beside it under the same name.
 
 | Part | Files |
 |-|-|
-| The rules, with their claims | share, ground, route, pair, animal, reel, scene, span, camera |
+| The rules that have claims | share, ground, route, pair, animal, reel, scene, span, camera, and longer proofs in proofs/ |
 | The day and its cast | day, family, herd, sun, story |
-| The state | winding, hand, following |
-| The picture | picture, point, shapes, outline, reindeer, fences, pen_name, stains, trails, light, woods, weather, invitation |
-| The picture up close | watercolor, breath |
-| The page around it | app, clock_panel, tally_panel, calf_panel, braid, room |
+| The state | winding, following, hand |
+| What a touch lands on, and which pointer has hold | touch, grip |
+| The picture, and which layers each view has | picture, layers, invitation |
+| The layers | reindeer, trails, fences, pen_name, stains, watercolor, light, woods, breath, weather |
+| Their geometry | point, pose, shapes, outline |
+| The page around the picture | app, clock_panel, tally_panel, calf_panel, braid, room |
+| The layouts, and the colors and type | site/layouts.css, site/style.css |
+| Tests of the whole page | layout.tests, stillness.tests, moments.tests |
+| Helpers that use the page, read it and photograph it | driving.tests, reading.tests, portraits.tests |
 
-Of Stet's own parts it uses the look, icons, widgets/shortcuts and extra/gestures. It leaves out
-extra/zoomable, because a drag here stirs and so can't also pan, and the close view is set by the pair
-and not by hand; widgets/range_slider, because the braid sets one time and not a range; and
-extra/data_table, because the count is a key to the colors, in a fixed order, with nothing to sort,
-and a plain button does for picking a family.
+A page test can't see pixels, so the scripts in test/ look at screenshots. Those that need a zoomed
+page, larger text, a scroll bar or a high-contrast theme drive Chromium themselves, through
+test/support/browser.py.
+
+Of Stet's own parts, the page uses the look, icons, widgets/shortcuts and extra/gestures. It leaves
+out extra/zoomable, because a drag here stirs and so can't also pan, and the pair sets the close view.
+It leaves out widgets/range_slider, because the braid sets one time and not a range. It leaves out
+extra/data_table, because the count is a key to the colors with nothing to sort, and a plain button
+does for picking a family.

@@ -1,6 +1,6 @@
 import test_tabs { css, open_blank_tab, open_tab, wait }
-import ./driving { around, flick, follow_sleet, open_in, set_minutes }
-import ./reading { time_shown }
+import ./driving { around, flick, follow_sleet, open_in, set_minutes, stir }
+import ./reading { counts_shown, sentence, time_shown }
 
 with test_tabs
 
@@ -11,6 +11,18 @@ test "the page opens with the herd turning, and it soon comes to rest" {
   expect time_shown(tab) == "9:06"
   wait(1m)
   expect time_shown(tab) == "9:06"
+}
+
+test "the first stir goes as README.md tells it" {
+  tab = open_tab("/")
+  tab.set_frame_rate(10)
+  wait(5s)
+  expect time_shown(tab) == "9:06" and tab.count(css(".invitation")) == 1
+  stir(tab, around([0.0, 90.0, 180.0, 270.0, 360.0]))
+  expect time_shown(tab) == "9:42" and sentence(tab) == "One by one, the colors find their gates."
+
+  // Where in its minute the opening spin ends depends on the frame rate, and so does this figure.
+  expect counts_shown(tab) == [442, 8, 0, 0, 0, 0, 450]
 }
 
 test "for someone who prefers less motion, nothing spins or rushes" {
