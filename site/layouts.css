@@ -1,5 +1,5 @@
-/* Where the title, the picture and the three panels go. Every rule that depends on the window's size
-   is here, and each part's own sheet has what's the same in any window.
+/* Where the title, the picture and the three panels go. Every test of the window's size is here,
+   and each part's own sheet has the look that these start from.
 
    A window has just one of three layouts:
 
